@@ -1,0 +1,81 @@
+// Parses serialized text whose counts are all right.
+
+import ./token { ClassName, Count, Token, closer, token_at }
+import ./value { Entry, Value }
+
+// This is PHP's own default for how deep values may nest.
+pub const depth_limit = 4096
+
+// :malformed holds the offset of the first byte that couldn't be read, or of the count that didn't
+// fit.
+pub type Problem = malformed(Size) | too_deep
+
+Problem is Shown {
+  fn text(self) -> Text {
+    match self {
+      :malformed(offset) => "the serialized text can't be read at byte {offset}"
+      :too_deep => "the serialized text nests more than {depth_limit} deep"
+    }
+  }
+}
+
+// Whitespace may follow the value, as it does in a file that ends with a newline.
+pub fn parse(text: [u8]) -> Value fails Problem {
+  var parser = Parser { text, at: 0 }
+  root = parser.value(parser.token()) catch TooDeep(_) { fail Problem.too_deep }
+  if parser.at != text.trim_end().size { fail Problem.malformed(parser.at) }
+  root
+}
+
+type Parser { text: [u8], at: Size }
+
+fn Parser.token(edit self) -> Token {
+  next = token_at(@text, @at) else fail Problem.malformed(@at)
+  @at = next.end
+  next
+}
+
+// Reads the rest of the value that `opening` began.
+fn Parser.value(edit self, opening: Token) -> Value {
+  max_depth depth_limit
+
+  match opening.shape {
+    :null => :null
+    :bool(truth) => :bool(truth)
+    :int(number) => :int(number)
+    :float(number) => :float(number)
+    :object_reference(number) => :object_reference(number)
+    :reference(number) => :reference(number)
+    :string(length) => :string(@bytes(length))
+    :enum_case(length) => :enum_case(@bytes(length))
+    :custom(class, length) => :custom(@class_name(class), @bytes(length))
+    :list(size) => :list(@entries(size))
+    :object(class, size) => :object(@class_name(class), @entries(size))
+  }
+}
+
+fn Parser.bytes(edit self, length: Count) -> List<u8> {
+  start = @at
+  end = length.stated_end(@text, start) else fail Problem.malformed(length.start)
+  @at = end + closer(length.kind).size
+  @text[start..end]
+}
+
+fn Parser.class_name(self, class: ClassName) -> List<u8> {
+  if class.length.stated != class.end - class.start { fail Problem.malformed(class.length.start) }
+  @text[class.start..class.end]
+}
+
+fn Parser.entries(edit self, size: Count) -> List<Entry> {
+  var entries = List<Entry>()
+  for _ in 0..size.stated {
+    opening = @token()
+    if not opening.can_be_key() { fail Problem.malformed(opening.start) }
+    key = @value(opening)
+    entries.push(Entry { key, value: @value(@token()) })
+  }
+
+  if @text.get(@at) != '}' { fail Problem.malformed(@at) }
+  @at += 1
+  entries
+}
