@@ -18,4 +18,4 @@
 - A value is hidden if it's spelled out where one could start: at the start of the string, or straight after `";`, `}` or another value's opening. What a nested serialized string holds is read, and so isn't hidden.
 - Whitespace may follow the value, and is kept. Nothing else may, and nothing may come before it.
 - A count may have leading zeros. An integer or a count that doesn't fit in 64 signed bits isn't read, and nor is PHP's obsolete `S:` string.
-- A class name isn't empty, and holds no `"` or `}`.
+- A class name isn't empty, and holds no `"`, `;` or `}`.

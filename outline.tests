@@ -22,3 +22,7 @@ test "tokens and endings are looked up by place" {
   expect outline.next_ending(:string_length, 20) is none
   expect outline.next_ending(:payload_length, 0) == 21
 }
+
+test "a string that ends like an object's opening doesn't mask the next token" {
+  expect token_starts(`s:4:"O:5:";s:4:":0:{";`) == [0, 11]
+}

@@ -100,7 +100,8 @@ fn Cursor.count(edit self, kind: CountKind, opener: [u8]) -> Count? {
   if @eat(opener) { Count { kind, start, end, stated } } else { none }
 }
 
-// A name is refused if it holds a `}`, since a value could start after that, inside this token.
+// A name can't hold a `;` or a `}`, or else a closer could lie inside this token, and the outline
+// would miss a value that followed it.
 fn Cursor.class_name(edit self) -> ClassName? {
   length = try @count(:class_name_length, ":\"")
   start = @at
@@ -109,6 +110,6 @@ fn Cursor.class_name(edit self) -> ClassName? {
   if end > start and @eat(closer(length.kind)) { ClassName { length, start, end } } else { none }
 }
 
-const ends_class_name = ascii_set("\"}")
+const ends_class_name = ascii_set("\";}")
 
 fn to_float(number: [u8]) -> F64? { number.to_float() else number.to_inf_or_nan() }
