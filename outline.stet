@@ -35,13 +35,11 @@ fn Outline.tokens_before(self, at: Size) -> Size {
   @tokens.partition_point(each => each.start < at)
 }
 
-// Returns the number of the token that begins at `at`, if one does.
-pub fn Outline.token_number(self, at: Size) -> Size? {
-  number = @tokens_before(at)
-  if @tokens.get(number)?.start == at { number } else { none }
+// Returns the token that begins at `at`, if one does.
+pub fn Outline.token_at(self, at: Size) -> Token? {
+  next = try @tokens.get(@tokens_before(at))
+  if next.start == at { next } else { none }
 }
-
-pub fn Outline.token(self, number: Size) -> Token { @tokens[number] }
 
 // Counts the tokens that begin in start..end.
 pub fn Outline.tokens_between(self, start: Size, end: Size) -> Int {

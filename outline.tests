@@ -15,7 +15,7 @@ test "text that only resembles a token isn't one" {
 
 test "tokens and endings are looked up by place" {
   outline = Outline(`a:1:{s:1:"k";s:1:"v";}`)
-  expect outline.token_number(13) == 2 and outline.token_number(14) is none
+  expect outline.token_at(13)?.end == 18 and outline.token_at(14) is none
   expect outline.tokens_between(5, 13) == 1 and outline.tokens_between(5, 14) == 2
   expect outline.next_ending(:string_length, 11) == 11
   expect outline.next_ending(:string_length, 12) == 19

@@ -1,0 +1,274 @@
+// Searches for the best readings of a text whose counts can't be trusted.
+//
+// A reading is a path through the parser's states, from the start of the text to its end. Paths
+// that reach the same state share all their later work, so a text with many stale counts doesn't
+// take exponential time.
+//
+// States are expanded in order of their doubts, and then of their place in the text. Every step
+// moves forward and none takes a doubt away, so by a state's turn its best path is known, and so is
+// any path that ties with it.
+
+import ./correction { Correction }
+import ./outline { Outline }
+import ./token { Count, Shape, Token, closer }
+
+// `best` has the fewest corrections among the readings with the fewest doubts, and `rival` is
+// another that's just as good. If the search ran out of steps, they're only the best so far.
+pub data Findings {
+  best: List<Correction>?,
+  rival: List<Correction>?,
+  doubts: Size,
+  is_complete: Bool,
+}
+
+// Expands at most `budget` states.
+pub fn search(text: [u8], budget: Size) -> Findings {
+  var graph = Graph(text)
+  is_complete = graph.explore(budget)
+  graph.findings(is_complete)
+}
+
+type Expecting =
+  | only_value  // The value that's the whole text.
+  | end         // The end of the text.
+  | key(Int)    // A key, or the end of a list that has this many entries left by its count.
+  | entry_value(Int)
+  | string_end  // The end of a stale string. It could be here, or further on.
+
+fn Expecting.after_value(self) -> Expecting {
+  match self {
+    :only_value => :end
+    :key(left) => :entry_value(left)
+    :entry_value(left) => :key(left - 1)
+    :end | :string_end => panic("no value is read in this state")
+  }
+}
+
+type NodeId = Size
+
+// `opener` is the node that read the opening of the innermost unfinished list or string. Its state
+// has an opener in turn, so this stands for the parser's whole stack.
+data State { at: Size, expecting: Expecting, opener: NodeId? }
+
+// Doubts come first in the order. NOTES.md says what they are, and why they matter.
+data Cost { doubts: Size, corrections: Size }
+
+Cost is Ordered
+
+// A list or a string ended, and `actual` is what its count should say.
+data Closing { opener: NodeId, actual: Size }
+
+data Step { from: NodeId, closing: Closing? }
+
+// `step` is the last step of the cheapest path here, and `rival` that of another at the same cost.
+data Node { state: State, cost: Cost, step: Step?, rival: Step? }
+
+data Turn { doubts: Size, at: Size, id: NodeId }
+
+fn comes_first(a: Turn, b: Turn) -> Bool { (a.doubts, a.at) < (b.doubts, b.at) }
+
+type Graph {
+  text: [u8],
+  outline: Outline,
+  nodes: List<Node>,
+  ids: Map<State, NodeId>,
+  turns: Heap<Turn>,
+}
+
+fn Graph.new(text: [u8]) -> Graph {
+  trimmed = text.trim_end()
+  var graph = Graph {
+    text: trimmed,
+    outline: Outline(trimmed),
+    nodes: [],
+    ids: Map(),
+    turns: Heap(),
+  }
+
+  graph.reach(
+    State { at: 0, expecting: :only_value, opener: none },
+    Cost { doubts: 0, corrections: 0 },
+    none,
+  )
+  graph
+}
+
+fn Graph.finish(self) -> State { State { at: @text.size, expecting: :end, opener: none } }
+
+// Returns false if the budget ran out while a better or a tied reading could still be found.
+fn Graph.explore(edit self, budget: Size) -> Bool {
+  var steps = 0
+  while @turns.pop(comes_first) is some(turn) {
+    // The node was reached with fewer doubts after this turn was queued, and has had its turn.
+    if turn.doubts != @nodes[turn.id].cost.doubts { continue }
+    if @nodes[turn.id].state == @finish() { break }
+    if steps == budget { return false }
+    steps += 1
+    @expand(turn.id)
+  }
+
+  true
+}
+
+// Records a path to a state, unless a cheaper one is known.
+fn Graph.reach(edit self, state: State, cost: Cost, step: Step?) {
+  id = @ids.get_or_insert(state, @nodes.size)
+  turn = Turn { doubts: cost.doubts, at: state.at, id }
+  node = Node { state, cost, step, rival: none }
+  if id == @nodes.size {
+    @nodes.push(node)
+    @turns.push(turn, comes_first)
+  } else if cost < @nodes[id].cost {
+    if cost.doubts < @nodes[id].cost.doubts { @turns.push(turn, comes_first) }
+    @nodes[id] = node
+  } else if cost == @nodes[id].cost {
+    @nodes[id].rival = step
+  }
+}
+
+// Takes a step that closes nothing.
+fn Graph.advance(edit self, from: NodeId, state: State, doubts: Size) {
+  cost = @nodes[from].cost
+  @reach(state, Cost { ..cost, doubts: cost.doubts + doubts }, Step { from, closing: none })
+}
+
+// Takes a step that closes a list or a string, whose closer is at `end`.
+fn Graph.close(edit self, from: NodeId, closing: Closing, end: Size) {
+  outer = @nodes[closing.opener].state
+  cost = @nodes[from].cost
+  at = end + closer(count_of(@opening(closing.opener)).kind).size
+  @reach(
+    State { ..outer, at, expecting: outer.expecting.after_value() },
+    Cost { ..cost, corrections: cost.corrections + @corrections_at(closing).size },
+    Step { from, closing },
+  )
+}
+
+fn Graph.expand(edit self, id: NodeId) {
+  state = @nodes[id].state
+  match state.expecting {
+    :only_value | :entry_value(_) => @read_value(id)
+    :key(0) => if @text.get(state.at) == '}' { @close_list(id) }
+    :key(_) => @read_value(id)
+    :string_end => @close_or_extend_string(id)
+    :end => {}
+  }
+}
+
+fn Graph.read_value(edit self, id: NodeId) {
+  state = @nodes[id].state
+  next = @outline.token_at(state.at) else return
+  if state.expecting is :key(_) and not next.can_be_key() { return }
+
+  match next.shape {
+    :null | :bool(_) | :int(_) | :float(_) | :object_reference(_) | :reference(_) => {
+      @advance(id, State { ..state, at: next.end, expecting: state.expecting.after_value() }, 0)
+    }
+    :list(size) | :object(_, size) => {
+      @advance(id, State { at: next.end, expecting: :key(size.stated), opener: id }, 0)
+    }
+    :string(length) | :enum_case(length) | :custom(_, length) => {
+      // A count that fits may do so by chance, so the other endings are tried as well.
+      if length.stated_end(@text, next.end) is some(end) {
+        @close(id, Closing { opener: id, actual: length.stated }, end)
+      }
+
+      @extend_string(id, id, next.end, next.end)
+    }
+  }
+}
+
+fn Graph.close_list(edit self, id: NodeId) {
+  opener = @opener_of(id)
+  @close(id, Closing { opener, actual: count_of(@opening(opener)).stated }, @nodes[id].state.at)
+}
+
+fn Graph.close_or_extend_string(edit self, id: NodeId) {
+  at = @nodes[id].state.at
+  opener = @opener_of(id)
+  @close(id, Closing { opener, actual: at - @opening(opener).end }, at)
+  @extend_string(id, opener, at, at + 1)
+}
+
+// Extends a stale string from `reached` to its first ending at or after `earliest`. The ending that
+// its count names is passed over, since the string isn't stale if it ends there.
+fn Graph.extend_string(edit self, from: NodeId, opener: NodeId, reached: Size, earliest: Size) {
+  opening = @opening(opener)
+  length = count_of(opening)
+  var end = @outline.next_ending(length.kind, earliest) else return
+  if end - opening.end == length.stated {
+    end = @outline.next_ending(length.kind, end + 1) else return
+  }
+
+  hidden = @outline.tokens_between(reached, end)
+  @advance(from, State { at: end, expecting: :string_end, opener }, hidden)
+}
+
+fn Graph.opener_of(self, id: NodeId) -> NodeId {
+  @nodes[id].state.opener else panic("this state is inside a list or a string")
+}
+
+fn Graph.opening(self, opener: NodeId) -> Token {
+  @outline.token_at(@nodes[opener].state.at) else panic("an opener has read a token")
+}
+
+fn count_of(opening: Token) -> Count {
+  match opening.shape {
+    :string(count) | :enum_case(count) | :custom(_, count) | :list(count) | :object(_, count) =>
+      count
+    else => panic("only a token with a count opens something")
+  }
+}
+
+// Returns the corrections to the opening of the list or string that was closed.
+fn Graph.corrections_at(self, closing: Closing) -> List<Correction> {
+  opening = @opening(closing.opener)
+  var corrections = List<Correction>()
+  if opening.shape is :object(class, _) | :custom(class, _) {
+    add_if_stale(edit corrections, class.length, class.end - class.start)
+  }
+
+  add_if_stale(edit corrections, count_of(opening), closing.actual)
+  corrections
+}
+
+fn add_if_stale(edit corrections: List<Correction>, count: Count, actual: Size) {
+  Count { kind, start, end, stated } = count
+  if actual != stated {
+    corrections.push(Correction { kind, start, end, stated, actual, nesting: 0 })
+  }
+}
+
+fn Graph.findings(self, is_complete: Bool) -> Findings {
+  finish = @ids.get(@finish())
+    else return Findings { best: none, rival: none, doubts: 0, is_complete }
+
+  best = @path_to(finish, none)
+
+  // A rival at any node of the best path can finish as that path does.
+  fork = ([finish] + best.map(step => step.from)).first_where(id => @nodes[id].rival is not none)
+  Findings {
+    best: @corrections_on(best),
+    rival: fork.map(id => @corrections_on(@path_to(finish, id))),
+    doubts: @nodes[finish].cost.doubts,
+    is_complete,
+  }
+}
+
+// Returns the steps of the cheapest path, last first. It comes to `fork` by that node's rival step.
+fn Graph.path_to(self, finish: NodeId, fork: NodeId?) -> List<Step> {
+  var steps = List<Step>(), id = finish
+  while (if id == fork { @nodes[id].rival } else { @nodes[id].step }) is some(step) {
+    steps.push(step)
+    id = step.from
+  }
+
+  steps
+}
+
+fn Graph.corrections_on(self, path: [Step]) -> List<Correction> {
+  var corrections =
+    path.filter_map(step => step.closing).flat_map(closing => @corrections_at(closing))
+  corrections.sort_by_int(correction => correction.start)
+  corrections
+}
