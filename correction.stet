@@ -13,6 +13,9 @@ pub data Correction {
   nesting: Size,
 }
 
+// Returns how many bytes longer the text is after this correction.
+pub fn Correction.growth(self) -> Int { "{@actual}".size - (@end - @start) }
+
 // Says whether the correction replaces a whole number between colons, by a different one.
 fn Correction.is_of_a_count(self, text: [u8]) -> Bool {
   0 < @start < @end < text.size

@@ -2,12 +2,58 @@
 
 pub module
 
+import ./correction { corrected }
+import ./search { Findings, search }
 import ./strict
+import ./token
 import ./value
 
 pub type Value = value.Value
 pub type Entry = value.Entry
+pub type Correction = correction.Correction
+pub type CountKind = token.CountKind
 pub type Problem = strict.Problem
+
+// One way to read the input. `text` is the input with `corrections` made, and parses to `value`.
+pub data Reading { value: Value, text: List<u8>, corrections: List<Correction> }
+
+pub type Outcome =
+  | valid(Reading)  // The input needed no repair.
+  | repaired(Reading)
+  // Every reading leaves something that looks like a value unread inside a stale string. This is
+  // the best of them, but the damage may be more than stale counts.
+  | doubtful(Reading)
+  | tied(Reading, Reading)   // These are equally good, and there may be more that are.
+  | out_of_budget(Reading?)  // This is the best so far, if any was found.
+
+// A step reads one token, or tries one ending of a string.
+pub const default_budget = 1_000_000
 
 // Parses text whose counts are all right, and repairs nothing.
 pub fn parse(text: [u8]) -> Value fails Problem { strict.parse(text) }
+
+// Parses the text strictly, and if that fails, searches for its best reading, in at most `budget`
+// steps. Fails with :unrepairable if no change to its counts would make it valid.
+pub fn repair(text: [u8], budget: Size = default_budget) -> Outcome fails Problem {
+  parsed = parse(text) catch :malformed(_) { return outcome_of(text, search(text, budget)) }
+  :valid(Reading { value: parsed, text, corrections: [] })
+}
+
+fn outcome_of(text: [u8], findings: Findings) -> Outcome fails Problem {
+  corrections = findings.best else {
+    if findings.is_complete { fail :unrepairable }
+    return :out_of_budget(none)
+  }
+
+  best = reading_of(text, corrections)
+  if not findings.is_complete { return :out_of_budget(best) }
+  if findings.rival is some(rival) { return :tied(best, reading_of(text, rival)) }
+  if findings.doubts > 0 { :doubtful(best) } else { :repaired(best) }
+}
+
+// The search only proposes corrections. The value comes from parsing the corrected text strictly.
+fn reading_of(text: [u8], corrections: [Correction]) -> Reading fails Problem {
+  repaired = corrected(text, corrections)
+  parsed = parse(repaired) catch :malformed(_) { panic("the search's corrections left it invalid") }
+  Reading { value: parsed, text: repaired, corrections }
+}

@@ -29,8 +29,8 @@ pub fn search(text: [u8], budget: Size) -> Findings {
 }
 
 type Expecting =
-  | only_value  // The value that's the whole text.
-  | end         // The end of the text.
+  | only_value  // The value that's the whole text, or the whole of a nested string.
+  | end         // The end of the text, or of a nested string.
   | key(Int)    // A key, or the end of a list that has this many entries left by its count.
   | entry_value(Int)
   | string_end  // The end of a stale string. It could be here, or further on.
@@ -48,7 +48,11 @@ type NodeId = Size
 
 // `opener` is the node that read the opening of the innermost unfinished list or string. Its state
 // has an opener in turn, so this stands for the parser's whole stack.
-data State { at: Size, expecting: Expecting, opener: NodeId? }
+//
+// `nesting` counts the strings that are being read as serialized text. Inside one, `growth` is the
+// bytes that corrections have added since the opening, as when a 9 becomes a 10, which its length
+// has to include. Elsewhere it's kept at 0, so that it doesn't stop paths from meeting.
+data State { at: Size, expecting: Expecting, opener: NodeId?, nesting: Size = 0, growth: Int = 0 }
 
 // Doubts come first in the order. NOTES.md says what they are, and why they matter.
 data Cost { doubts: Size, corrections: Size }
@@ -132,14 +136,26 @@ fn Graph.advance(edit self, from: NodeId, state: State, doubts: Size) {
   @reach(state, Cost { ..cost, doubts: cost.doubts + doubts }, Step { from, closing: none })
 }
 
-// Takes a step that closes a list or a string, whose closer is at `end`.
-fn Graph.close(edit self, from: NodeId, closing: Closing, end: Size) {
+// Takes a step that closes a list or a string, whose closer is at `end`. `growth` is that of the
+// counts inside it.
+fn Graph.close(edit self, from: NodeId, closing: Closing, end: Size, growth: Int = 0) {
   outer = @nodes[closing.opener].state
   cost = @nodes[from].cost
-  at = end + closer(count_of(@opening(closing.opener)).kind).size
+  corrections = @corrections_at(closing)
+  state = State {
+    ..outer,
+    at: end + closer(count_of(@opening(closing.opener)).kind).size,
+    expecting: outer.expecting.after_value(),
+    growth: if outer.nesting == 0 {
+      0
+    } else {
+      outer.growth + growth + corrections.sum(each => each.growth())
+    },
+  }
+
   @reach(
-    State { ..outer, at, expecting: outer.expecting.after_value() },
-    Cost { ..cost, corrections: cost.corrections + @corrections_at(closing).size },
+    state,
+    Cost { ..cost, corrections: cost.corrections + corrections.size },
     Step { from, closing },
   )
 }
@@ -151,7 +167,7 @@ fn Graph.expand(edit self, id: NodeId) {
     :key(0) => if @text.get(state.at) == '}' { @close_list(id) }
     :key(_) => @read_value(id)
     :string_end => @close_or_extend_string(id)
-    :end => {}
+    :end => if state.opener is not none { @close_nested_string(id) }
   }
 }
 
@@ -165,7 +181,11 @@ fn Graph.read_value(edit self, id: NodeId) {
       @advance(id, State { ..state, at: next.end, expecting: state.expecting.after_value() }, 0)
     }
     :list(size) | :object(_, size) => {
-      @advance(id, State { at: next.end, expecting: :key(size.stated), opener: id }, 0)
+      @advance(
+        id,
+        State { at: next.end, expecting: :key(size.stated), opener: id, nesting: state.nesting },
+        0,
+      )
     }
     :string(length) | :enum_case(length) | :custom(_, length) => {
       // A count that fits may do so by chance, so the other endings are tried as well.
@@ -174,13 +194,33 @@ fn Graph.read_value(edit self, id: NodeId) {
       }
 
       @extend_string(id, id, next.end, next.end)
+      if @outline.token_at(next.end) is not none {
+        @advance(
+          id,
+          State { at: next.end, expecting: :only_value, opener: id, nesting: state.nesting + 1 },
+          0,
+        )
+      }
     }
   }
 }
 
 fn Graph.close_list(edit self, id: NodeId) {
+  state = @nodes[id].state
   opener = @opener_of(id)
-  @close(id, Closing { opener, actual: count_of(@opening(opener)).stated }, @nodes[id].state.at)
+  @close(id, Closing { opener, actual: count_of(@opening(opener)).stated }, state.at, state.growth)
+}
+
+// A string that ends where its count says is valid whatever it holds, so it's never read as nested.
+fn Graph.close_nested_string(edit self, id: NodeId) {
+  state = @nodes[id].state
+  opener = @opener_of(id)
+  opening = @opening(opener)
+  length = count_of(opening)
+  written = state.at - opening.end
+  if written != length.stated and @text[state.at..].starts_with(closer(length.kind)) {
+    @close(id, Closing { opener, actual: written + state.growth }, state.at, state.growth)
+  }
 }
 
 fn Graph.close_or_extend_string(edit self, id: NodeId) {
@@ -223,19 +263,20 @@ fn count_of(opening: Token) -> Count {
 // Returns the corrections to the opening of the list or string that was closed.
 fn Graph.corrections_at(self, closing: Closing) -> List<Correction> {
   opening = @opening(closing.opener)
+  nesting = @nodes[closing.opener].state.nesting
   var corrections = List<Correction>()
   if opening.shape is :object(class, _) | :custom(class, _) {
-    add_if_stale(edit corrections, class.length, class.end - class.start)
+    add_if_stale(edit corrections, class.length, class.end - class.start, nesting)
   }
 
-  add_if_stale(edit corrections, count_of(opening), closing.actual)
+  add_if_stale(edit corrections, count_of(opening), closing.actual, nesting)
   corrections
 }
 
-fn add_if_stale(edit corrections: List<Correction>, count: Count, actual: Size) {
+fn add_if_stale(edit corrections: List<Correction>, count: Count, actual: Size, nesting: Size) {
   Count { kind, start, end, stated } = count
   if actual != stated {
-    corrections.push(Correction { kind, start, end, stated, actual, nesting: 0 })
+    corrections.push(Correction { kind, start, end, stated, actual, nesting })
   }
 }
 

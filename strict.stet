@@ -7,13 +7,14 @@ import ./value { Entry, Value }
 pub const depth_limit = 4096
 
 // :malformed holds the offset of the first byte that couldn't be read, or of the count that didn't
-// fit.
-pub type Problem = malformed(Size) | too_deep
+// fit. Only parsing fails with that, and only a repair fails with :unrepairable.
+pub type Problem = malformed(Size) | unrepairable | too_deep
 
 Problem is Shown {
   fn text(self) -> Text {
     match self {
       :malformed(offset) => "the serialized text can't be read at byte {offset}"
+      :unrepairable => "the serialized text has damage that no change to its counts would repair"
       :too_deep => "the serialized text nests more than {depth_limit} deep"
     }
   }

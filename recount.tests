@@ -1,0 +1,111 @@
+// Returns the outcome's case and its texts, which is all that most tests need to compare.
+fn summary(text: [u8], budget: Size = default_budget) -> List<Text> {
+  match repair(text, budget) {
+    :valid(reading) => ["valid", reading.text.utf8_lossy()]
+    :repaired(reading) => ["repaired", reading.text.utf8_lossy()]
+    :doubtful(reading) => ["doubtful", reading.text.utf8_lossy()]
+    :tied(one, other) => ["tied"] + [one.text.utf8_lossy(), other.text.utf8_lossy()].sorted()
+    :out_of_budget(some(reading)) => ["out_of_budget", reading.text.utf8_lossy()]
+    :out_of_budget(none) => ["out_of_budget"]
+  }
+}
+
+test "valid text comes back unchanged, and needs no budget" {
+  text = each(`s:005:"hello";`, "a:1:\{i:0;d:0.10;}\n", `s:12:"s:3:"hello";";`)
+  expect repair(text, budget: 0)
+    == :valid(Reading { value: parse(text), text: text.bytes, corrections: [] })
+}
+
+test "a repair gives the value, the text and each count changed" {
+  :repaired(reading) = repair(`a:1:{s:4:"home";s:8:"new.example";}`) else panic("not repaired")
+  expect reading.value.get("home") == some(:string("new.example".bytes))
+  expect reading.text == `a:1:{s:4:"home";s:11:"new.example";}`.bytes
+  expect reading.corrections
+    == [Correction { kind: :string_length, start: 18, end: 19, stated: 8, actual: 11, nesting: 0 }]
+}
+
+test "a change of encoding is repaired in either direction" {
+  expect summary(`s:4:"café";`) == ["repaired", `s:5:"café";`]
+  expect repair(concat([`s:5:"caf`, [0xe9], `";`])) is :repaired(reading)
+    and reading.text == concat([`s:4:"caf`, [0xe9], `";`])
+}
+
+test "what's right is kept as it was written" {
+  expect summary("a:01:\{s:01:\"k\";s:01:\"s:1: 12\";}\n")
+    == ["repaired", "a:01:\{s:01:\"k\";s:7:\"s:1: 12\";}\n"]
+}
+
+test "a reading that hides values in a stale string is doubtful" {
+  expect summary(`a:1:{i:0;s:2:"x";i:1;s:1:"y";}`)
+    == ["doubtful", `a:1:{i:0;s:13:"x";i:1;s:1:"y";}`]
+}
+
+test "a tie is reported, with two readings" {
+  expect summary(`a:2:{i:0;s:2:"a";i:1;s:2:"b";i:2;s:2:"c";}`) == [
+    "tied",
+    `a:2:{i:0;s:13:"a";i:1;s:2:"b";i:2;s:1:"c";}`,
+    `a:2:{i:0;s:1:"a";i:1;s:13:"b";i:2;s:2:"c";}`,
+  ]
+}
+
+test "an exhausted budget is reported" {
+  text = `a:1:{i:0;s:1:"ab";}`
+  expect summary(text, 0) == ["out_of_budget"]
+  expect summary(text, 4) == ["out_of_budget"]
+  expect summary(text, 5) == ["repaired", `a:1:{i:0;s:2:"ab";}`]
+}
+
+test "a budget that runs out while a rival is still possible gives the best reading so far" {
+  // The last brace could end the list, or the inner payload.
+  text = `a:1:{i:0;C:1:"A":9:{C:1:"B":9:{x}}}`
+  var seen = List<(Text, Int)>()
+  for budget in 0..100 {
+    outcome = summary(text, budget)
+    seen.push((outcome[0], outcome.size - 1))
+  }
+
+  seen.dedup()
+  expect seen == [("out_of_budget", 0), ("out_of_budget", 1), ("repaired", 1)]
+}
+
+test "damage to anything but counts is refused" {
+  text = each("", "hello", `s:5:"hello`, `a:1:{i:0;s:1:"ab";`, `a:1:{i:0;x:1;}`, `i:1;i:2;`)
+  expect repair(text) fails :unrepairable
+}
+
+test "text that's too deep is refused, whether or not it's damaged" {
+  key = each(`s:1:"k";`, `s:2:"k";`)
+  expect repair("a:1:\{{key}".repeat(4096) + "N;" + "}".repeat(4096)) fails :too_deep
+}
+
+test "counts inside a nested string are repaired, and its length includes their new digits" {
+  :repaired(reading) = repair(`s:21:"a:1:{i:0;s:4:"new.example";}";`) else panic("not repaired")
+  expect reading.text == `s:29:"a:1:{i:0;s:11:"new.example";}";`.bytes
+  expect reading.corrections == [
+    Correction { kind: :string_length, start: 2, end: 4, stated: 21, actual: 29, nesting: 0 },
+    Correction { kind: :string_length, start: 17, end: 18, stated: 4, actual: 11, nesting: 1 },
+  ]
+
+  expect reading.value is :string(inner) and parse(inner) is :list([_])
+}
+
+test "nested strings may nest again, and a payload may be one" {
+  expect summary(`s:25:"s:17:"s:10:"x";";";`) == ["repaired", `s:15:"s:8:"s:1:"x";";";`]
+  expect summary(`C:1:"A":8:{s:1:"abc";}`) == ["repaired", `C:1:"A":10:{s:3:"abc";}`]
+  expect summary(`s:1:"C:1:"ClassName1":1:{i:5;}";`)
+    == ["repaired", `s:26:"C:10:"ClassName1":4:{i:5;}";`]
+}
+
+test "a length that the inner corrections make right again isn't changed" {
+  expect repair(`s:18:"s:9:"0123456789";";`) is :repaired(reading)
+    and reading.corrections.map(each => each.nesting) == [1]
+}
+
+test "a string that ends where its count says is left alone, even in a damaged text" {
+  expect summary(`a:1:{s:9:"k";s:12:"s:3:"hello";";}`)
+    == ["repaired", `a:1:{s:1:"k";s:12:"s:3:"hello";";}`]
+}
+
+test "a stale string that only begins like serialized text is kept as it is" {
+  expect summary(`s:1:"a:2:{i:0;s:9:"cut sh";`) == ["doubtful", `s:20:"a:2:{i:0;s:9:"cut sh";`]
+}
