@@ -3,6 +3,7 @@
 ## Open questions
 - **Which format?** SPEC.md writes `s:5:hello`, and gives no form for a list. We take it to mean PHP's `serialize`, where that string is `s:5:"hello";`. The form without quotes isn't read.
 - **Which readings should the search find?** If it found them all, the fewest corrections would often destroy the data: one string can swallow a hundred stale ones, and so "save" a hundred corrections. So a reading has *doubts* (below), and the search finds only the readings with the fewest doubts. Among those, the fewest corrections wins.
+- **May a list's size be corrected?** SPEC.md says that counts go wrong, but speaks only of trying string endings. We correct sizes too, and report such a reading as doubtful, since replacing text doesn't change a size.
 - **Is a text valid if only a serialized string inside it is damaged?** We say yes, so it comes back unchanged. In a damaged text too, a string that ends where its count says is left alone. To repair what such a string holds, pass its bytes to `repair`.
 
 ## Rules that must always hold

@@ -20,8 +20,8 @@ pub data Reading { value: Value, text: List<u8>, corrections: List<Correction> }
 pub type Outcome =
   | valid(Reading)  // The input needed no repair.
   | repaired(Reading)
-  // Every reading leaves something that looks like a value unread inside a stale string. This is
-  // the best of them, but the damage may be more than stale counts.
+  // Every reading changes a list's size, or leaves what looks like a value unread inside a stale
+  // string. This is the best of them, but the damage may be more than a search and replace.
   | doubtful(Reading)
   | tied(Reading, Reading)   // These are equally good, and there may be more that are.
   | out_of_budget(Reading?)  // This is the best so far, if any was found.

@@ -109,3 +109,21 @@ test "a string that ends where its count says is left alone, even in a damaged t
 test "a stale string that only begins like serialized text is kept as it is" {
   expect summary(`s:1:"a:2:{i:0;s:9:"cut sh";`) == ["doubtful", `s:20:"a:2:{i:0;s:9:"cut sh";`]
 }
+
+test "a list's size is corrected, but doubtfully, since replacing text doesn't change it" {
+  expect summary(`a:3:{i:0;s:1:"ab";}`) == ["doubtful", `a:1:{i:0;s:2:"ab";}`]
+  expect summary(`a:0:{i:0;N;i:1;N;}`) == ["doubtful", `a:2:{i:0;N;i:1;N;}`]
+  expect summary(`O:1:"A":9223372036854775807:{}`) == ["doubtful", `O:1:"A":0:{}`]
+  expect summary(`s:1:"a:10:{i:0;N;}";`) == ["doubtful", `s:12:"a:1:{i:0;N;}";`]
+}
+
+test "an extra entry ties with a string that takes it in" {
+  expect summary(`a:1:{i:0;s:1:"a";i:1;s:1:"b";}`)
+    == ["tied", `a:1:{i:0;s:13:"a";i:1;s:1:"b";}`, `a:2:{i:0;s:1:"a";i:1;s:1:"b";}`]
+}
+
+test "a list isn't shrunk to save corrections" {
+  // Changing the size to 1 would take one correction, and lose two entries.
+  expect summary(`a:3:{i:0;s:26:"a";i:1;s:26:"b";i:2;s:1:"c";}`)
+    == ["repaired", `a:3:{i:0;s:1:"a";i:1;s:1:"b";i:2;s:1:"c";}`]
+}

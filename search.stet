@@ -31,7 +31,7 @@ pub fn search(text: [u8], budget: Size) -> Findings {
 type Expecting =
   | only_value  // The value that's the whole text, or the whole of a nested string.
   | end         // The end of the text, or of a nested string.
-  | key(Int)    // A key, or the end of a list that has this many entries left by its count.
+  | key(Int)    // A key, or the end of a list that has this many entries left, or too many.
   | entry_value(Int)
   | string_end  // The end of a stale string. It could be here, or further on.
 
@@ -115,7 +115,8 @@ fn Graph.explore(edit self, budget: Size) -> Bool {
 }
 
 // Records a path to a state, unless a cheaper one is known.
-fn Graph.reach(edit self, state: State, cost: Cost, step: Step?) {
+fn Graph.reach(edit self, state: State, cost_before: Cost, step: Step?) {
+  cost = Cost { ..cost_before, doubts: cost_before.doubts + @size_doubts(state) }
   id = @ids.get_or_insert(state, @nodes.size)
   turn = Turn { doubts: cost.doubts, at: state.at, id }
   node = Node { state, cost, step, rival: none }
@@ -130,8 +131,15 @@ fn Graph.reach(edit self, state: State, cost: Cost, step: Step?) {
   }
 }
 
+// Returns the doubts about a list's size that come with this state. An entry too many costs as much
+// as hiding its key and value in a string would, so that corrections decide between the two.
+fn Graph.size_doubts(self, state: State) -> Size {
+  :key(left) = state.expecting else return 0
+  if @is_list_end(state.at) { Int(left > 0) } else if left <= 0 { 2 } else { 0 }
+}
+
 // Takes a step that closes nothing.
-fn Graph.advance(edit self, from: NodeId, state: State, doubts: Size) {
+fn Graph.advance(edit self, from: NodeId, state: State, doubts: Size = 0) {
   cost = @nodes[from].cost
   @reach(state, Cost { ..cost, doubts: cost.doubts + doubts }, Step { from, closing: none })
 }
@@ -164,8 +172,7 @@ fn Graph.expand(edit self, id: NodeId) {
   state = @nodes[id].state
   match state.expecting {
     :only_value | :entry_value(_) => @read_value(id)
-    :key(0) => if @text.get(state.at) == '}' { @close_list(id) }
-    :key(_) => @read_value(id)
+    :key(left) => if @is_list_end(state.at) { @close_list(id, left) } else { @read_value(id) }
     :string_end => @close_or_extend_string(id)
     :end => if state.opener is not none { @close_nested_string(id) }
   }
@@ -173,19 +180,16 @@ fn Graph.expand(edit self, id: NodeId) {
 
 fn Graph.read_value(edit self, id: NodeId) {
   state = @nodes[id].state
+  nesting = state.nesting
   next = @outline.token_at(state.at) else return
   if state.expecting is :key(_) and not next.can_be_key() { return }
 
   match next.shape {
     :null | :bool(_) | :int(_) | :float(_) | :object_reference(_) | :reference(_) => {
-      @advance(id, State { ..state, at: next.end, expecting: state.expecting.after_value() }, 0)
+      @advance(id, State { ..state, at: next.end, expecting: state.expecting.after_value() })
     }
     :list(size) | :object(_, size) => {
-      @advance(
-        id,
-        State { at: next.end, expecting: :key(size.stated), opener: id, nesting: state.nesting },
-        0,
-      )
+      @advance(id, State { at: next.end, expecting: :key(size.stated), opener: id, nesting })
     }
     :string(length) | :enum_case(length) | :custom(_, length) => {
       // A count that fits may do so by chance, so the other endings are tried as well.
@@ -195,20 +199,24 @@ fn Graph.read_value(edit self, id: NodeId) {
 
       @extend_string(id, id, next.end, next.end)
       if @outline.token_at(next.end) is not none {
-        @advance(
-          id,
-          State { at: next.end, expecting: :only_value, opener: id, nesting: state.nesting + 1 },
-          0,
-        )
+        @advance(id, State {
+          at: next.end,
+          expecting: :only_value,
+          opener: id,
+          nesting: nesting + 1,
+        })
       }
     }
   }
 }
 
-fn Graph.close_list(edit self, id: NodeId) {
+fn Graph.is_list_end(self, at: Size) -> Bool { @text.get(at) == '}' }
+
+fn Graph.close_list(edit self, id: NodeId, entries_left: Int) {
   state = @nodes[id].state
   opener = @opener_of(id)
-  @close(id, Closing { opener, actual: count_of(@opening(opener)).stated }, state.at, state.growth)
+  actual = count_of(@opening(opener)).stated - entries_left
+  @close(id, Closing { opener, actual }, state.at, state.growth)
 }
 
 // A string that ends where its count says is valid whatever it holds, so it's never read as nested.
