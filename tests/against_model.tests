@@ -1,0 +1,118 @@
+// Compares the package with the model, on small texts that are written to mislead it.
+
+import random { Rng }
+import recount
+import ./model { best_readings }
+
+const fragments: List<Text> = [
+  "x",
+  "12345678",
+  `";`,
+  "}",
+  `";}`,
+  "N;",
+  `";i:1;s:1:"`,
+  `s:1:"`,
+  "s:1:",
+  "a:1:\{",
+  ";",
+  `"`,
+]
+
+// Half of all counts are wrong. A small change to one often makes it fit a later ending.
+fn count(edit rng: Rng, actual: Int) -> Int {
+  match rng.below(6) {
+    0 => rng.below(12)
+    1 => actual + rng.below(16)
+    2 => max(actual - 1, 0)
+    else => actual
+  }
+}
+
+fn content(edit rng: Rng, depth: Int) -> Text {
+  if depth > 0 and rng.below(3) == 0 { return value(edit rng, depth - 1) }
+  var text = ""
+  for _ in 0..rng.below(3) { text.add(fragments[rng.below(fragments.size)]) }
+  text
+}
+
+fn string(edit rng: Rng, depth: Int) -> Text {
+  text = content(edit rng, depth)
+  "s:{count(edit rng, text.size)}:\"{text}\";"
+}
+
+fn entries(edit rng: Rng, depth: Int) -> Text {
+  size = rng.below(4)
+  var text = "{if rng.below(5) == 0 { rng.below(4) } else { size }}:\{"
+  for index in 0..size {
+    text.add(if rng.below(3) == 0 { string(edit rng, 0) } else { "i:{index};" })
+    text.add(value(edit rng, depth - 1))
+  }
+
+  text + "}"
+}
+
+fn value(edit rng: Rng, depth: Int) -> Text {
+  match rng.below(if depth > 0 { 10 } else { 5 }) {
+    0 => "N;"
+    1..=4 => string(edit rng, depth)
+    5 => {
+      payload = content(edit rng, depth)
+      "C:{count(edit rng, 1)}:\"A\":{count(edit rng, payload.size)}:\{{payload}}"
+    }
+    6 => "O:{count(edit rng, 1)}:\"A\":{entries(edit rng, depth)}"
+    else => "a:{entries(edit rng, depth)}"
+  }
+}
+
+// One text in eight also loses a byte, which may be damage that no count explains.
+fn misleading_text(seed: Int) -> Text {
+  var rng = random.new(seed)
+  loop {
+    text = value(edit rng, 3)
+    if text.size > 110 { continue }  // The model takes exponential time.
+    if rng.below(8) > 0 { return text }
+    lost = rng.below(text.size)
+    return text[..lost] + text[lost + 1..]
+  }
+}
+
+// Returns the name of the outcome that both agreed on.
+fn check(text: Str) -> Text {
+  expected = best_readings(text)
+  outcome = recount.repair(text) catch :unrepairable {
+    expect expected == []
+    return "unrepairable"
+  }
+
+  (name, readings): (Str, List<recount.Reading>) = match outcome {
+    :valid(reading) => ("valid", [reading])
+    :repaired(reading) => ("repaired", [reading])
+    :doubtful(reading) => ("doubtful", [reading])
+    :tied(one, other) => ("tied", [one, other])
+    :out_of_budget(_) => panic("a small text exhausted the budget: {text}")
+  }
+
+  expect name == match expected {
+    [] => "unrepairable"
+    [only] if only.corrections == 0 => "valid"
+    [only] => if only.doubts == 0 { "repaired" } else { "doubtful" }
+    else => "tied"
+  }
+
+  expect Set.of(readings.map(reading => reading.text)).size == readings.size
+  for reading in readings {
+    expect expected.any(each => each.text.bytes == reading.text)
+    expect reading.corrections.size == expected[0].corrections
+  }
+
+  name
+}
+
+test "a repair agrees with the model" (seed: Int) { _ = check(misleading_text(seed)) }
+
+test "it agrees on a fixed sample, which has every outcome" {
+  var seen = Map<Text, Int>()
+  for seed in 0..20_000 { seen.increment(check(misleading_text(seed))) }
+  expect seen.size == 5 and seen.all((_, times) => times >= 20)
+}
