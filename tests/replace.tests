@@ -1,0 +1,84 @@
+// Damages settings as a careless search and replace would, and expects the repair to give what a
+// careful one would have written.
+
+import random { Rng }
+import recount
+
+// Strings hold an @ wherever the site's name goes.
+type Setting = text(Text) | number(Int) | group(List<(Text, Setting)>) | serialized(Setting)
+
+// The counts are those for `counted_name`, and the content has `name`.
+fn written(setting: Setting, counted_name: Str, name: Str) -> Text {
+  match setting {
+    :number(number) => "i:{number};"
+    :text(text) => "s:{text.replace("@", counted_name).size}:\"{text.replace("@", name)}\";"
+    :serialized(inner) => {
+      length = written(inner, counted_name, counted_name).size
+      "s:{length}:\"{written(inner, counted_name, name)}\";"
+    }
+    :group(entries) => {
+      var output = "a:{entries.size}:\{"
+      for (key, value) in entries {
+        output.add(written(:text(key), counted_name, name))
+        output.add(written(value, counted_name, name))
+      }
+
+      output + "}"
+    }
+  }
+}
+
+const keys: List<Text> = ["id", "url", "title", "@", "widget_text", ""]
+
+const texts: List<Text> = [
+  "@",
+  "https://@/",
+  "",
+  "on",
+  "Grüße von @ und @",
+  `<a href="https://@/a" style="color:red;">@</a>`,
+  `a:after{content:"";}b{background:url("//@/b.png");content:"x";}`,
+  `{"home":"@","list":[{"b":1}]}`,
+]
+
+fn some_setting(edit rng: Rng, depth: Int) -> Setting {
+  match rng.below(if depth > 0 { 8 } else { 4 }) {
+    0 => :number(rng.below(1000))
+    1..=3 => :text(texts[rng.below(texts.size)])
+    4 => :serialized(some_setting(edit rng, depth - 1))
+    else => some_group(edit rng, rng.below(6), depth - 1)
+  }
+}
+
+fn some_group(edit rng: Rng, size: Size, depth: Int) -> Setting {
+  :group(List.filled_by(size, _ => (keys[rng.below(keys.size)], some_setting(edit rng, depth))))
+}
+
+fn expect_recovered(setting: Setting, old_name: Str, new_name: Str) {
+  damaged = written(setting, old_name, old_name).replace(old_name, new_name)
+  expected = written(setting, new_name, new_name)
+  outcome = recount.repair(damaged)
+  if damaged == expected {
+    expect outcome is :valid(reading) and reading.text == expected.bytes
+  } else {
+    expect outcome is :repaired(reading) and reading.text == expected.bytes
+  }
+}
+
+// Names of many lengths make stale counts land on other strings' endings by chance.
+test "a replaced name is recovered, whatever its length" {
+  var rng = random.new(1)
+  for _ in 0..5_000 {
+    setting = some_group(edit rng, 1 + rng.below(5), 3)
+    expect_recovered(setting, "Q".repeat(1 + rng.below(60)), "z".repeat(rng.below(60)))
+  }
+}
+
+test "thousands of stale counts are recovered within the default budget" {
+  var rng = random.new(2)
+  expect_recovered(
+    some_group(edit rng, 3_000, 3),
+    "staging.example.org",
+    each("example.org", "www.staging.example.org"),
+  )
+}
