@@ -82,3 +82,23 @@ test "thousands of stale counts are recovered within the default budget" {
     each("example.org", "www.staging.example.org"),
   )
 }
+
+// Some two hundred stale strings give a string plenty of corrections to save by swallowing them.
+fn pages(last: Setting) -> Setting {
+  page = Setting.group([("url", :text("https://@/")), ("meta", :serialized(:text("@/a.png")))])
+  :group(List.filled_by(100, number => ("page{number}", page)) + [("last", last)])
+}
+
+test "one string of broken serialized text doesn't spoil the rest" {
+  setting = pages(:text(`a:2:{s:3:"url";s:99:"https://@/";s:4:"meta";s:5:"cu`))
+  expect recount.repair(written(setting, "old.example.org", "example.org")) is :doubtful(reading)
+    and reading.text == written(setting, "example.org", "example.org").bytes
+}
+
+test "one wrong size doesn't spoil the rest" {
+  setting = pages(:number(0))
+  damaged = written(setting, "old.example.org", "example.org")
+    .replace("a:101:", each("a:99:", "a:100:", "a:102:", "a:500:"))
+  expect recount.repair(damaged) is :doubtful(reading)
+    and reading.text == written(setting, "example.org", "example.org").bytes
+}
