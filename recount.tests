@@ -73,6 +73,10 @@ test "damage to anything but counts is refused" {
   expect repair(text) fails :unrepairable
 }
 
+test "text that was cut short is refused without a search" {
+  expect repair("a:99:\{" + `i:0;s:1:"ab";`.repeat(90), budget: 0) fails :unrepairable
+}
+
 test "text that's too deep is refused, whether or not it's damaged" {
   key = each(`s:1:"k";`, `s:2:"k";`)
   expect repair("a:1:\{{key}".repeat(4096) + "N;" + "}".repeat(4096)) fails :too_deep

@@ -10,7 +10,7 @@
 
 import ./correction { Correction }
 import ./outline { Outline }
-import ./token { Count, Shape, Token, closer }
+import ./token { Count, Token, closer, token_at }
 
 // `best` has the fewest corrections among the readings with the fewest doubts, and `rival` is
 // another that's just as good. If the search ran out of steps, they're only the best so far.
@@ -23,9 +23,21 @@ pub data Findings {
 
 // Expands at most `budget` states.
 pub fn search(text: [u8], budget: Size) -> Findings {
+  if is_cut_short(text) { return no_reading(true) }
   var graph = Graph(text)
   is_complete = graph.explore(budget)
   graph.findings(is_complete)
+}
+
+fn no_reading(is_complete: Bool) -> Findings {
+  Findings { best: none, rival: none, doubts: 0, is_complete }
+}
+
+// Says whether the text opens something, and doesn't end with its closer. That's common, as when a
+// database column was too narrow, and the search would spend its whole budget to find it out.
+fn is_cut_short(text: [u8]) -> Bool {
+  count = token_at(text, 0)?.count() else return false
+  not text.trim_end().ends_with(closer(count.kind))
 }
 
 type Expecting =
@@ -260,13 +272,7 @@ fn Graph.opening(self, opener: NodeId) -> Token {
   @outline.token_at(@nodes[opener].state.at) else panic("an opener has read a token")
 }
 
-fn count_of(opening: Token) -> Count {
-  match opening.shape {
-    :string(count) | :enum_case(count) | :custom(_, count) | :list(count) | :object(_, count) =>
-      count
-    else => panic("only a token with a count opens something")
-  }
-}
+fn count_of(opening: Token) -> Count { opening.count() else panic("an opening has a count") }
 
 // Returns the corrections to the opening of the list or string that was closed.
 fn Graph.corrections_at(self, closing: Closing) -> List<Correction> {
@@ -289,9 +295,7 @@ fn add_if_stale(edit corrections: List<Correction>, count: Count, actual: Size, 
 }
 
 fn Graph.findings(self, is_complete: Bool) -> Findings {
-  finish = @ids.get(@finish())
-    else return Findings { best: none, rival: none, doubts: 0, is_complete }
-
+  finish = @ids.get(@finish()) else return no_reading(is_complete)
   best = @path_to(finish, none)
 
   // A rival at any node of the best path can finish as that path does.

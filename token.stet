@@ -26,6 +26,15 @@ pub data Token { start: Size, end: Size, shape: Shape }
 
 pub fn Token.can_be_key(self) -> Bool { @shape is :int(_) | :string(_) }
 
+// Returns the count of what the token opens, or none for a scalar.
+pub fn Token.count(self) -> Count? {
+  match @shape {
+    :string(count) | :enum_case(count) | :custom(_, count) | :list(count) | :object(_, count) =>
+      count
+    :null | :bool(_) | :int(_) | :float(_) | :object_reference(_) | :reference(_) => none
+  }
+}
+
 // Returns what has to follow the things that a count of this kind counts.
 pub table closer(kind: CountKind) -> Str {
   :string_length                                => "\";"
