@@ -32,11 +32,48 @@ pub fn are_of_counts(text: [u8], corrections: [Correction]) -> Bool {
     and every i in 1..corrections.size { corrections[i - 1].end <= corrections[i].start }
 }
 
+spec fn end_of_last(corrections: [Correction]) -> Int { corrections.last()?.end else 0 }
+
+// The text up to the end of the last correction, with each count replaced.
+spec fn corrected_prefix(text: [u8], corrections: [Correction]) -> [u8] {
+  last = corrections.last() else return []
+  earlier = corrections[..corrections.size - 1]
+  between = text.slice(end_of_last(earlier), last.start) else []
+  corrected_prefix(text, earlier) + between + signed_decimal(last.actual)
+}
+
+// Says that `output` is `text` with these counts replaced, and with every other byte as it was.
+pub spec fn differs_only_by(text: [u8], output: [u8], corrections: [Correction]) -> Bool {
+  output
+    == corrected_prefix(text, corrections)
+      + (text.slice(end_of_last(corrections), text.size) else [])
+}
+
+pub spec fn without_digits(text: [u8]) -> [u8] { text.filter(byte => byte is not '0'..='9') }
+
+proof fn digits_are_ignored(before: [u8], between: [u8], digits: [u8]) {
+  require every byte in digits { byte is '0'..='9' }
+  claim without_digits(before + between + digits)
+    == without_digits(before) + without_digits(between)
+}
+
 pub fn corrected(text: [u8], corrections: [Correction]) -> List<u8> {
   require are_of_counts(text, corrections)
+  claim differs_only_by(text, result, corrections)
+  claim without_digits(result) == without_digits(text)
 
   var output = List<u8>(), copied = 0
-  for correction in corrections {
+  for at, correction in corrections {
+    invariant copied == end_of_last(corrections[..at]) and copied <= text.size
+    invariant output == corrected_prefix(text, corrections[..at])
+    invariant without_digits(output) == without_digits(text[..copied])
+
+    spec before = output
+    spec between = text[copied..correction.start]
+    spec stated = text[correction.start..correction.end]
+    proof digits_are_ignored(before, between, signed_decimal(correction.actual))
+    proof digits_are_ignored(text[..copied], between, stated)
+    prove text[..correction.end] == text[..copied] + between + stated
     output.extend(text[copied..correction.start])
     output.extend_number(correction.actual, 10)
     copied = correction.end

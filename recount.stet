@@ -2,7 +2,7 @@
 
 pub module
 
-import ./correction { corrected }
+import ./correction { are_of_counts, corrected, differs_only_by, without_digits }
 import ./search { Findings, search }
 import ./strict
 import ./token
@@ -35,11 +35,47 @@ pub fn parse(text: [u8]) -> Value fails Problem { strict.parse(text) }
 // Parses the text strictly, and if that fails, searches for its best reading, in at most `budget`
 // steps. Fails with :unrepairable if no change to its counts would make it valid.
 pub fn repair(text: [u8], budget: Size = default_budget) -> Outcome fails Problem {
+  claim (succeeds and result is :valid(_)) == is_valid(text)
+  claim if succeeds and result is :valid(reading) {
+    reading.text == text and reading.corrections.is_empty()
+  }
+
+  claim if succeeds { every_reading_is_faithful(text, result) }
+
   parsed = parse(text) catch :malformed(_) { return outcome_of(text, search(text, budget)) }
   :valid(Reading { value: parsed, text, corrections: [] })
 }
 
+fn is_valid(text: [u8]) -> Bool {
+  _ = parse(text) catch _ { return false }
+  true
+}
+
+spec fn parses_to(text: [u8], expected: Value) -> Bool {
+  identical(parse(text) catch _ { return false }, expected)
+}
+
+spec fn is_faithful(text: [u8], reading: Reading) -> Bool {
+  are_of_counts(text, reading.corrections)
+    and differs_only_by(text, reading.text, reading.corrections)
+    and without_digits(reading.text) == without_digits(text)
+    and parses_to(reading.text, reading.value)
+}
+
+spec fn every_reading_is_faithful(text: [u8], outcome: Outcome) -> Bool {
+  match outcome {
+    :valid(reading) | :repaired(reading) | :doubtful(reading) | :out_of_budget(some(reading)) =>
+      is_faithful(text, reading)
+    :tied(one, other) => is_faithful(text, one) and is_faithful(text, other)
+    :out_of_budget(none) => true
+  }
+}
+
 fn outcome_of(text: [u8], findings: Findings) -> Outcome fails Problem {
+  claim if succeeds { (result is :out_of_budget(_)) == not findings.is_complete }
+  claim if succeeds and result is :repaired(_) | :doubtful(_) { findings.rival is none }
+  claim if succeeds and result is :repaired(_) { findings.doubts == 0 }
+
   corrections = findings.best else {
     if findings.is_complete { fail :unrepairable }
     return :out_of_budget(none)
@@ -53,6 +89,8 @@ fn outcome_of(text: [u8], findings: Findings) -> Outcome fails Problem {
 
 // The search only proposes corrections. The value comes from parsing the corrected text strictly.
 fn reading_of(text: [u8], corrections: [Correction]) -> Reading fails Problem {
+  claim if succeeds { is_faithful(text, result) }
+
   repaired = corrected(text, corrections)
   parsed = parse(repaired) catch :malformed(_) { panic("the search's corrections left it invalid") }
   Reading { value: parsed, text: repaired, corrections }

@@ -113,6 +113,8 @@ fn Graph.finish(self) -> State { State { at: @text.size, expecting: :end, opener
 
 // Returns false if the budget ran out while a better or a tied reading could still be found.
 fn Graph.explore(edit self, budget: Size) -> Bool {
+  claim Graph.expand.calls.size <= budget
+
   var steps = 0
   while @turns.pop(comes_first) is some(turn) {
     // The node was reached with fewer doubts after this turn was queued, and has had its turn.

@@ -50,6 +50,7 @@ fn Parser.value(edit self, opening: Token) -> Value {
     :string(length) => :string(@bytes(length))
     :enum_case(length) => :enum_case(@bytes(length))
     :custom(class, length) => :custom(@class_name(class), @bytes(length))
+    // allow(deep-input): PHP reads text this deep, and a test shows that it fits a native stack.
     :list(size) => :list(@entries(size))
     :object(class, size) => :object(@class_name(class), @entries(size))
   }
