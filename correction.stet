@@ -73,7 +73,6 @@ pub fn corrected(text: [u8], corrections: [Correction]) -> List<u8> {
     spec stated = text[correction.start..correction.end]
     proof digits_are_ignored(before, between, signed_decimal(correction.actual))
     proof digits_are_ignored(text[..copied], between, stated)
-    prove text[..correction.end] == text[..copied] + between + stated
     output.extend(text[copied..correction.start])
     output.extend_number(correction.actual, 10)
     copied = correction.end
