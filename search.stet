@@ -4,9 +4,9 @@
 // that reach the same state share all their later work, so a text with many stale counts doesn't
 // take exponential time.
 //
-// States are expanded in order of their doubts, and then of their place in the text. Every step
-// moves forward and none takes a doubt away, so by a state's turn its best path is known, and so is
-// any path that ties with it.
+// States are expanded in order of their doubts, including those that are sure to come, and then of
+// their place in the text. Every step moves forward and none lowers that total, so by a state's
+// turn its best path is known, and so is any path that ties with it.
 
 import ./correction { Correction }
 import ./outline { Outline }
@@ -77,7 +77,10 @@ data Closing { opener: NodeId, actual: Size }
 data Step { from: NodeId, closing: Closing? }
 
 // `step` is the last step of the cheapest path here, and `rival` that of another at the same cost.
-data Node { state: State, cost: Cost, step: Step?, rival: Step? }
+// `short_lists` counts the unfinished lists that are sure to end short, at a doubt each.
+data Node { state: State, cost: Cost, short_lists: Size, step: Step?, rival: Step? }
+
+fn Node.least_doubts(self) -> Size { @cost.doubts + @short_lists }
 
 data Turn { doubts: Size, at: Size, id: NodeId }
 
@@ -118,7 +121,7 @@ fn Graph.explore(edit self, budget: Size) -> Bool {
   var steps = 0
   while @turns.pop(comes_first) is some(turn) {
     // The node was reached with fewer doubts after this turn was queued, and has had its turn.
-    if turn.doubts != @nodes[turn.id].cost.doubts { continue }
+    if turn.doubts != @nodes[turn.id].least_doubts() { continue }
     if @nodes[turn.id].state == @finish() { break }
     if steps == budget { return false }
     steps += 1
@@ -132,8 +135,8 @@ fn Graph.explore(edit self, budget: Size) -> Bool {
 fn Graph.reach(edit self, state: State, cost_before: Cost, step: Step?) {
   cost = Cost { ..cost_before, doubts: cost_before.doubts + @size_doubts(state) }
   id = @ids.get_or_insert(state, @nodes.size)
-  turn = Turn { doubts: cost.doubts, at: state.at, id }
-  node = Node { state, cost, step, rival: none }
+  node = Node { state, cost, short_lists: @short_lists(state), step, rival: none }
+  turn = Turn { doubts: node.least_doubts(), at: state.at, id }
   if id == @nodes.size {
     @nodes.push(node)
     @turns.push(turn, comes_first)
@@ -150,6 +153,21 @@ fn Graph.reach(edit self, state: State, cost_before: Cost, step: Step?) {
 fn Graph.size_doubts(self, state: State) -> Size {
   :key(left) = state.expecting else return 0
   if @is_list_end(state.at) { Int(left > 0) } else if left <= 0 { 2 } else { 0 }
+}
+
+// A list is sure to end short if it needs more tokens than the text has left. Without this, a long
+// list in which many counts fit by chance is searched once for each number of entries lost that
+// way.
+fn Graph.short_lists(self, state: State) -> Size {
+  opener = state.opener else return 0
+  tokens_left = @outline.tokens_between(state.at, @text.size)
+  is_short = match state.expecting {
+    :key(left) => left > tokens_left / 2 and not @is_list_end(state.at)
+    :entry_value(left) => left > (tokens_left + 1) / 2
+    :only_value | :end | :string_end => false
+  }
+
+  @nodes[opener].short_lists + Int(is_short)
 }
 
 // Takes a step that closes nothing.

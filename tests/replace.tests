@@ -102,3 +102,10 @@ test "one wrong size doesn't spoil the rest" {
   expect recount.repair(damaged) is :doubtful(reading)
     and reading.text == written(setting, "example.org", "example.org").bytes
 }
+
+test "a long list in which every stale count fits by chance is recovered" {
+  // Each key loses 12 bytes, so its count lands on the end of `";s:5:"moved`.
+  redirects =
+    Setting.group(List.filled_by(10_000, number => ("https://@/{number}", :text("moved"))))
+  expect_recovered(redirects, "staging.old.example.org", "example.org")
+}
