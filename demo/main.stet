@@ -18,9 +18,8 @@ fn main() -> u8 {
       write(reading)
       return 0
     }
-    :doubtful(reading) => Log.line("the best reading is doubtful: {reading.text.utf8_lossy()}")
-    :tied(one, other) =>
-      Log.line("these tie: {one.text.utf8_lossy()} and {other.text.utf8_lossy()}")
+    :doubtful(_) => Log.line("the best reading is doubtful")
+    :tied(one, _) => Log.line("several readings tie, at {one.corrections.size} counts changed")
     :out_of_budget(_) => Log.line("the search ran out of steps")
   }
 
