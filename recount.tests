@@ -131,3 +131,43 @@ test "a list isn't shrunk to save corrections" {
   expect summary(`a:3:{i:0;s:26:"a";i:1;s:26:"b";i:2;s:1:"c";}`)
     == ["repaired", `a:3:{i:0;s:1:"a";i:1;s:1:"b";i:2;s:1:"c";}`]
 }
+
+test "a setting that could swallow half of the next gets a warning, with both readings" {
+  // This is what replacing http://shop.staging.agency.example by https://shop.example left.
+  stale = `s:118:"a:2:{s:4:"home";s:34:"https://shop.example";`
+    + `s:4:"logo";s:40:"https://shop.example/a.png";}";`
+  meant = `s:90:"a:2:{s:4:"home";s:20:"https://shop.example";`
+    + `s:4:"logo";s:26:"https://shop.example/a.png";}";`
+  expect summary(`a:2:{i:0;` + stale + `i:1;s:33:"a:2:{i:0;s:2:"on";i:1;s:3:"off";}";}`) == [
+    "ambiguous",
+    `a:2:{i:0;` + stale + `i:1;s:33:"a:2:{i:0;s:2:"on";i:1;s:6:"off";}";}`,
+    `a:2:{i:0;` + meant + `i:1;s:33:"a:2:{i:0;s:2:"on";i:1;s:3:"off";}";}`,
+  ]
+}
+
+test "a key that could swallow half of its value gets that warning, or runs out of budget" {
+  text = `a:1:{s:24:"/a";s:49:"a:1:{s:4:"link";s:24:"/b";}";}`
+  warning: List<Text> = [
+    "ambiguous",
+    `a:1:{s:24:"/a";s:49:"a:1:{s:4:"link";s:5:"/b";}";}`,
+    `a:1:{s:2:"/a";s:26:"a:1:{s:4:"link";s:2:"/b";}";}`,
+  ]
+
+  expect summary(text) == warning
+  for budget in 0..=200 {
+    outcome = summary(text, budget)
+    expect outcome[0] == "out_of_budget" or outcome == warning
+  }
+}
+
+test "a text with one reading without doubts is repaired, however much it looks like those" {
+  expect summary(`a:1:{s:25:"/a";s:50:"a:1:{s:4:"link";s:25:"/b";}";}`)
+    == ["repaired", `a:1:{s:2:"/a";s:26:"a:1:{s:4:"link";s:2:"/b";}";}`]
+  expect summary(`a:2:{i:0;s:13:"x";i:1;s:1:"y";i:1;s:9:"z";}`)
+    == ["repaired", `a:2:{i:0;s:13:"x";i:1;s:1:"y";i:1;s:1:"z";}`]
+}
+
+test "a text that parses strictly is valid, even if it has another reading without doubts" {
+  text = `a:1:{s:24:"/a";s:49:"a:1:{s:4:"link";s:5:"/b";}";}`
+  expect summary(text, each(0, default_budget)) == ["valid", text]
+}

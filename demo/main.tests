@@ -14,3 +14,10 @@ test "a repair is written out, and its corrections are logged" {
 test "nothing is written for a doubtful reading or a tie" {
   expect run(each(`a:2:{i:0;N;}`, `a:1:{i:0;s:1:"a";i:1;s:1:"b";}`)) is (1, "", [_])
 }
+
+test "nothing is written for a text that can be read in more than one way" {
+  text = `a:2:{i:0;s:118:"a:2:{s:4:"home";s:34:"https://shop.example";`
+    + `s:4:"logo";s:40:"https://shop.example/a.png";}";`
+    + `i:1;s:33:"a:2:{i:0;s:2:"on";i:1;s:3:"off";}";}`
+  expect run(text) == (1, "", ["the text can be read in more than one way"])
+}
