@@ -2,7 +2,8 @@
 
 import random { Rng }
 import recount
-import ./model { best_readings }
+import ./model { best_readings, readings_without_doubts }
+import ./settings { crowded_setting, written }
 
 const fragments: List<Text> = [
   "x",
@@ -100,6 +101,8 @@ fn check(text: Str) -> Text {
     else => "tied"
   }
 
+  if name == "repaired" { expect readings_without_doubts(text).size == 1 }
+
   expect Set.of(readings.map(reading => reading.text)).size == readings.size
   for reading in readings {
     expect expected.any(each => each.text.bytes == reading.text)
@@ -115,4 +118,18 @@ test "it agrees on a fixed sample, which has every outcome" {
   var seen = Map<Text, Int>()
   for seed in 0..20_000 { seen.increment(check(misleading_text(seed))) }
   expect seen.size == 5 and seen.all((_, times) => times >= 20)
+}
+
+// Few stale counts fit an ending that lets the rest finish, so this tries each change of length.
+test "it agrees on crowded settings, after a search and replace" {
+  var rng = random.new(1), seen = Map<Text, Int>()
+  for _ in 0..1_000 {
+    setting = crowded_setting(edit rng, 2)
+    if written(setting, "z", "z").size > 110 { continue }
+    for old_size in 0..60 {
+      seen.increment(check(written(setting, "Q".repeat(old_size), "z")))
+    }
+  }
+
+  expect seen.all((_, times) => times >= 20)
 }

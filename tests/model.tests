@@ -4,9 +4,17 @@
 // A reading of the text from some place up to `end`.
 pub data Candidate { end: Int, text: Text, doubts: Int, corrections: Int }
 
+fn all_readings(text: Str) -> List<Candidate> {
+  values(text, 0).filter(each => each.end == text.size)
+}
+
+pub fn readings_without_doubts(text: Str) -> List<Candidate> {
+  all_readings(text).filter(each => each.doubts == 0)
+}
+
 // Returns the readings that should win. If there's more than one, they tie.
 pub fn best_readings(text: Str) -> List<Candidate> {
-  all = values(text, 0).filter(each => each.end == text.size)
+  all = all_readings(text)
   least = all.map(each => (each.doubts, each.corrections)).min() else return []
   all.filter(each => (each.doubts, each.corrections) == least)
 }

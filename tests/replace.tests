@@ -3,30 +3,7 @@
 
 import random { Rng }
 import recount
-
-// Strings hold an @ wherever the site's name goes.
-type Setting = text(Text) | number(Int) | group(List<(Text, Setting)>) | serialized(Setting)
-
-// The counts are those for `counted_name`, and the content has `name`.
-fn written(setting: Setting, counted_name: Str, name: Str) -> Text {
-  match setting {
-    :number(number) => "i:{number};"
-    :text(text) => "s:{text.replace("@", counted_name).size}:\"{text.replace("@", name)}\";"
-    :serialized(inner) => {
-      length = written(inner, counted_name, counted_name).size
-      "s:{length}:\"{written(inner, counted_name, name)}\";"
-    }
-    :group(entries) => {
-      var output = "a:{entries.size}:\{"
-      for (key, value) in entries {
-        output.add(written(:text(key), counted_name, name))
-        output.add(written(value, counted_name, name))
-      }
-
-      output + "}"
-    }
-  }
-}
+import ./settings { Setting, crowded_setting, written }
 
 const keys: List<Text> = ["id", "url", "title", "@", "widget_text", ""]
 
@@ -71,6 +48,24 @@ test "a replaced name is recovered, whatever its length" {
   for _ in 0..5_000 {
     setting = some_group(edit rng, 1 + rng.below(5), 3)
     expect_recovered(setting, "Q".repeat(1 + rng.below(60)), "z".repeat(rng.below(60)))
+  }
+}
+
+test "a different text is never called repaired, whatever the change of length" {
+  var rng = random.new(3)
+  for _ in 0..500 {
+    setting = crowded_setting(edit rng, 3)
+    for old_size in 1..80 {
+      (old_name, new_name) = ("Q".repeat(old_size), "z".repeat(8))
+      damaged = written(setting, old_name, new_name)
+      match recount.repair(damaged) {
+        :valid(reading) => expect reading.text == damaged.bytes
+        :repaired(reading) => {
+          expect reading.text.utf8_lossy() == written(setting, new_name, new_name)
+        }
+        else => {}
+      }
+    }
   }
 }
 
