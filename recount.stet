@@ -18,8 +18,11 @@ pub type Problem = strict.Problem
 pub data Reading { value: Value, text: List<u8>, corrections: List<Correction> }
 
 pub type Outcome =
-  | valid(Reading)  // The input needed no repair.
-  | repaired(Reading)
+  | valid(Reading)     // The input needed no repair.
+  | repaired(Reading)  // This is the only reading without doubts.
+  // Both readings are without doubts, and there may be more that are. The first has the fewest
+  // corrections, but the text can't tell which was meant.
+  | ambiguous(Reading, Reading)
   // Every reading changes a list's size, or leaves what looks like a value unread inside a stale
   // string. This is the best of them, but the damage may be more than a search and replace.
   | doubtful(Reading)
@@ -66,7 +69,8 @@ spec fn every_reading_is_faithful(text: [u8], outcome: Outcome) -> Bool {
   match outcome {
     :valid(reading) | :repaired(reading) | :doubtful(reading) | :out_of_budget(some(reading)) =>
       is_faithful(text, reading)
-    :tied(one, other) => is_faithful(text, one) and is_faithful(text, other)
+    :ambiguous(one, other) | :tied(one, other) =>
+      is_faithful(text, one) and is_faithful(text, other)
     :out_of_budget(none) => true
   }
 }
@@ -83,7 +87,11 @@ fn outcome_of(text: [u8], findings: Findings) -> Outcome fails Problem {
 
   best = reading_of(text, corrections)
   if not findings.is_complete { return :out_of_budget(best) }
-  if findings.rival is some(rival) { return :tied(best, reading_of(text, rival)) }
+  if findings.rival is some(rival) {
+    other = reading_of(text, rival)
+    return if rival.size == corrections.size { :tied(best, other) } else { :ambiguous(best, other) }
+  }
+
   if findings.doubts > 0 { :doubtful(best) } else { :repaired(best) }
 }
 

@@ -3,6 +3,7 @@ fn summary(text: [u8], budget: Size = default_budget) -> List<Text> {
   match repair(text, budget) {
     :valid(reading) => ["valid", reading.text.utf8_lossy()]
     :repaired(reading) => ["repaired", reading.text.utf8_lossy()]
+    :ambiguous(first, other) => ["ambiguous", first.text.utf8_lossy(), other.text.utf8_lossy()]
     :doubtful(reading) => ["doubtful", reading.text.utf8_lossy()]
     :tied(one, other) => ["tied"] + [one.text.utf8_lossy(), other.text.utf8_lossy()].sorted()
     :out_of_budget(some(reading)) => ["out_of_budget", reading.text.utf8_lossy()]

@@ -6,14 +6,15 @@
 //
 // States are expanded in order of their doubts, including those that are sure to come, and then of
 // their place in the text. Every step moves forward and none lowers that total, so by a state's
-// turn its best path is known, and so is any path that ties with it.
+// turn its best path is known, and so is whether another has as few doubts.
 
 import ./correction { Correction }
 import ./outline { Outline }
 import ./token { Count, Token, closer, token_at }
 
-// `best` has the fewest corrections among the readings with the fewest doubts, and `rival` is
-// another that's just as good. If the search ran out of steps, they're only the best so far.
+// `best` has the fewest corrections among the readings with the fewest doubts. `rival` is another
+// that's just as good, or failing that, another without doubts. If the search ran out of steps,
+// they're only the best so far.
 pub data Findings {
   best: List<Correction>?,
   rival: List<Correction>?,
@@ -76,11 +77,26 @@ data Closing { opener: NodeId, actual: Size }
 
 data Step { from: NodeId, closing: Closing? }
 
-// `step` is the last step of the cheapest path here, and `rival` that of another at the same cost.
+// `step` is the last step of the cheapest path here, and `rival` that of another with as few
+// doubts. `is_tied` says that the rival has as few corrections too.
 // `short_lists` counts the unfinished lists that are sure to end short, at a doubt each.
-data Node { state: State, cost: Cost, short_lists: Size, step: Step?, rival: Step? }
+data Node { state: State, cost: Cost, short_lists: Size, step: Step?, rival: Step?, is_tied: Bool }
 
 fn Node.least_doubts(self) -> Size { @cost.doubts + @short_lists }
+
+// Takes in another path with as few doubts. Whichever is cheaper, the node is left with a rival.
+fn Node.meet(edit self, step: Step?, corrections: Size) {
+  if corrections < @cost.corrections {
+    @cost.corrections = corrections
+    @rival = replace(edit @step, step)
+    @is_tied = false
+  } else if corrections == @cost.corrections {
+    @rival = step
+    @is_tied = true
+  } else if @rival is none {
+    @rival = step
+  }
+}
 
 data Turn { doubts: Size, at: Size, id: NodeId }
 
@@ -114,7 +130,7 @@ fn Graph.new(text: [u8]) -> Graph {
 
 fn Graph.finish(self) -> State { State { at: @text.size, expecting: :end, opener: none } }
 
-// Returns false if the budget ran out while a better or a tied reading could still be found.
+// Returns false if the budget ran out while a better reading or a rival could still be found.
 fn Graph.explore(edit self, budget: Size) -> Bool {
   claim Graph.expand.calls.size <= budget
 
@@ -131,20 +147,20 @@ fn Graph.explore(edit self, budget: Size) -> Bool {
   true
 }
 
-// Records a path to a state, unless a cheaper one is known.
+// Records a path to a state, as its cheapest or as a rival, unless one with fewer doubts is known.
 fn Graph.reach(edit self, state: State, cost_before: Cost, step: Step?) {
   cost = Cost { ..cost_before, doubts: cost_before.doubts + @size_doubts(state) }
   id = @ids.get_or_insert(state, @nodes.size)
-  node = Node { state, cost, short_lists: @short_lists(state), step, rival: none }
+  node = Node { state, cost, short_lists: @short_lists(state), step, rival: none, is_tied: false }
   turn = Turn { doubts: node.least_doubts(), at: state.at, id }
   if id == @nodes.size {
     @nodes.push(node)
     @turns.push(turn, comes_first)
-  } else if cost < @nodes[id].cost {
-    if cost.doubts < @nodes[id].cost.doubts { @turns.push(turn, comes_first) }
+  } else if cost.doubts < @nodes[id].cost.doubts {
     @nodes[id] = node
-  } else if cost == @nodes[id].cost {
-    @nodes[id].rival = step
+    @turns.push(turn, comes_first)
+  } else if cost.doubts == @nodes[id].cost.doubts {
+    @nodes[id].meet(step, cost.corrections)
   }
 }
 
@@ -317,13 +333,17 @@ fn add_if_stale(edit corrections: List<Correction>, count: Count, actual: Size, 
 fn Graph.findings(self, is_complete: Bool) -> Findings {
   finish = @ids.get(@finish()) else return no_reading(is_complete)
   best = @path_to(finish, none)
+  doubts = @nodes[finish].cost.doubts
 
-  // A rival at any node of the best path can finish as that path does.
-  fork = ([finish] + best.map(step => step.from)).first_where(id => @nodes[id].rival is not none)
+  // A rival at any node of the best path can finish as that path does. And any other reading with
+  // as few doubts has left a rival at the node where it last joins that path.
+  ids = [finish] + best.map(step => step.from)
+  fork = ids.first_where(id => @nodes[id].is_tied)
+    else ids.first_where(id => doubts == 0 and @nodes[id].rival is not none)
   Findings {
     best: @corrections_on(best),
     rival: fork.map(id => @corrections_on(@path_to(finish, id))),
-    doubts: @nodes[finish].cost.doubts,
+    doubts,
     is_complete,
   }
 }

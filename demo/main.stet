@@ -18,6 +18,7 @@ fn main() -> u8 {
       write(reading)
       return 0
     }
+    :ambiguous(_, _) => Log.line("the text can be read in more than one way")
     :doubtful(_) => Log.line("the best reading is doubtful")
     :tied(one, _) => Log.line("several readings tie, at {one.corrections.size} counts changed")
     :out_of_budget(_) => Log.line("the search ran out of steps")

@@ -81,6 +81,7 @@ fn misleading_text(seed: Int) -> Text {
 // Returns the name of the outcome that both agreed on.
 fn check(text: Str) -> Text {
   expected = best_readings(text)
+  without_doubts = readings_without_doubts(text)
   outcome = recount.repair(text) catch :unrepairable {
     expect expected == []
     return "unrepairable"
@@ -89,6 +90,7 @@ fn check(text: Str) -> Text {
   (name, readings): (Str, List<recount.Reading>) = match outcome {
     :valid(reading) => ("valid", [reading])
     :repaired(reading) => ("repaired", [reading])
+    :ambiguous(first, other) => ("ambiguous", [first, other])
     :doubtful(reading) => ("doubtful", [reading])
     :tied(one, other) => ("tied", [one, other])
     :out_of_budget(_) => panic("a small text exhausted the budget: {text}")
@@ -97,16 +99,19 @@ fn check(text: Str) -> Text {
   expect name == match expected {
     [] => "unrepairable"
     [only] if only.corrections == 0 => "valid"
+    [_] if without_doubts.size > 1 => "ambiguous"
     [only] => if only.doubts == 0 { "repaired" } else { "doubtful" }
     else => "tied"
   }
 
-  if name == "repaired" { expect readings_without_doubts(text).size == 1 }
+  if name == "repaired" { expect without_doubts.size == 1 }
 
   expect Set.of(readings.map(reading => reading.text)).size == readings.size
-  for reading in readings {
-    expect expected.any(each => each.text.bytes == reading.text)
-    expect reading.corrections.size == expected[0].corrections
+  for at, reading in readings {
+    allowed = if name == "ambiguous" and at == 1 { without_doubts } else { expected }
+    expect allowed.any(each => {
+      each.text.bytes == reading.text and each.corrections == reading.corrections.size
+    })
   }
 
   name
@@ -114,7 +119,7 @@ fn check(text: Str) -> Text {
 
 test "a repair agrees with the model" (seed: Int) { _ = check(misleading_text(seed)) }
 
-test "it agrees on a fixed sample, which has every outcome" {
+test "it agrees on a fixed sample, which has every outcome but :ambiguous" {
   var seen = Map<Text, Int>()
   for seed in 0..20_000 { seen.increment(check(misleading_text(seed))) }
   expect seen.size == 5 and seen.all((_, times) => times >= 20)
@@ -131,5 +136,5 @@ test "it agrees on crowded settings, after a search and replace" {
     }
   }
 
-  expect seen.all((_, times) => times >= 20)
+  expect ["repaired", "ambiguous", "tied"].all(name => (seen.get(name) else 0) >= 20)
 }

@@ -52,7 +52,7 @@ test "a replaced name is recovered, whatever its length" {
 }
 
 test "a different text is never called repaired, whatever the change of length" {
-  var rng = random.new(3)
+  var rng = random.new(3), warnings = 0
   for _ in 0..500 {
     setting = crowded_setting(edit rng, 3)
     for old_size in 1..80 {
@@ -63,10 +63,13 @@ test "a different text is never called repaired, whatever the change of length" 
         :repaired(reading) => {
           expect reading.text.utf8_lossy() == written(setting, new_name, new_name)
         }
-        else => {}
+        :ambiguous(_, _) | :tied(_, _) => warnings += 1
+        :doubtful(_) | :out_of_budget(_) => panic("it missed the text that was meant: {damaged}")
       }
     }
   }
+
+  expect warnings >= 20
 }
 
 test "thousands of stale counts are recovered within the default budget" {
