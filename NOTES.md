@@ -1,7 +1,7 @@
 # Notes
 
 ## Open questions
-None.
+- **What if the second reading without doubts nests more than 4,096 deep?** It can't be returned, and calling the first one repaired would break rule 7. So `repair` fails with `:too_deep`, as it does when one of two tied readings is too deep.
 
 ## Rules that must always hold
 1. Valid text comes back unchanged, whatever the budget.

@@ -31,13 +31,13 @@ fn main() {
 | `:tied(one, other)` | At least these two readings are best, with equal doubts and equally few corrections. |
 | `:out_of_budget(reading?)` | The search ran out of steps before it could tell which of those it is. It gives the best reading so far, but there seldom is one. |
 
-It fails with `:unrepairable` if no change of counts would help, or `:too_deep` past PHP's 4,096 levels. `parse(text)` is the strict parser alone. Both take bytes in any encoding. Objects and references come back as plain data, which value.stet describes, and correction.stet describes a correction. NOTES.md says how readings are ranked.
+It fails with `:unrepairable` if no change of counts would help, or `:too_deep` if a reading that it would return is past PHP's 4,096 levels. `parse(text)` is the strict parser alone. Both take bytes in any encoding. Objects and references come back as plain data, which value.stet describes, and correction.stet describes a correction. NOTES.md says how readings are ranked.
 
 **Two limits** can give you the wrong text with no warning:
 - A damaged text that happens to parse strictly is called valid. A stale count may land on a later string's ending, or the damage may lie inside a string whose own count is right. Such a string is left alone even when the rest of the text is repaired.
 - A reading without doubts wins unwarned, even if the one that you meant has doubts. If a stale string of yours only looks like serialized text, the counts inside it may be "corrected" too.
 
-**The budget** is a million steps, unless you write `repair(text, budget: n)`. A step reads one token or tries one ending of a string. The default repairs about 5 MB of ordinary settings, in about a second and 350 MB. Text with several doubts, or with damage to more than its counts, can use it up in a few KB. Valid text needs no steps.
+**The budget** is a million steps, unless you write `repair(text, budget: n)`. A step reads one token or tries one ending of a string. The default repairs about 5 MB of ordinary settings, in about a second and 350 MB. Where many stale counts fit other endings by chance, it repairs much less, and 1 MB can be too much. Text with several doubts, or with damage to more than its counts, can use it up in a few KB. Valid text needs no steps.
 
 **The demo** repairs its standard input. On any warning it writes no text, says why, and exits with 1.
 

@@ -172,3 +172,20 @@ test "a text that parses strictly is valid, even if it has another reading witho
   text = `a:1:{s:24:"/a";s:49:"a:1:{s:4:"link";s:5:"/b";}";}`
   expect summary(text, each(0, default_budget)) == ["valid", text]
 }
+
+test "a reading without doubts wins unwarned over one that has them" {
+  // The string may be meant to hold `s:9:"abc";` as it is, but that reading hides a value.
+  expect summary(`s:1:"s:9:"abc";";`) == ["repaired", `s:10:"s:3:"abc";";`]
+}
+
+// The first key's count fits the innermost key's ending, and then that key's value fits the `c`.
+fn with_deep_rival(depth: Size) -> Text {
+  key = `/a";` + "a:1:\{i:0;".repeat(depth - 1) + `a:1:{s:4:"link`
+  value = `/b";` + "}".repeat(depth) + `i:1;s:13:"c`
+  "a:3:\{s:{key.size}:\"{key}\";s:{value.size}:\"{value}\";" + `i:2;s:1:"d";i:3;s:9:"e";}`
+}
+
+test "a text isn't repaired just because its other reading is too deep to return" {
+  expect repair(with_deep_rival(2)) is :ambiguous(_, _)
+  expect repair(with_deep_rival(4096)) fails :too_deep
+}
