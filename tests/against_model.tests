@@ -2,7 +2,7 @@
 
 import random { Rng }
 import recount
-import ./model { best_readings, readings_without_doubts }
+import ./model { Change, all_readings, best_of }
 import ./settings { crowded_setting, written }
 
 const fragments: List<Text> = [
@@ -78,10 +78,22 @@ fn misleading_text(seed: Int) -> Text {
   }
 }
 
+fn changes_in(reading: recount.Reading) -> List<Change> {
+  reading.corrections.map(each => Change {
+    start: each.start,
+    end: each.end,
+    kind: each.kind.name,
+    stated: each.stated,
+    actual: each.actual,
+    nesting: each.nesting,
+  })
+}
+
 // Returns the name of the outcome that both agreed on.
 fn check(text: Str) -> Text {
-  expected = best_readings(text)
-  without_doubts = readings_without_doubts(text)
+  all = all_readings(text)
+  expected = best_of(all)
+  without_doubts = all.filter(each => each.doubts == 0)
   outcome = recount.repair(text) catch :unrepairable {
     expect expected == []
     return "unrepairable"
@@ -98,7 +110,7 @@ fn check(text: Str) -> Text {
 
   expect name == match expected {
     [] => "unrepairable"
-    [only] if only.corrections == 0 => "valid"
+    [only] if only.changes.is_empty() => "valid"
     [_] if without_doubts.size > 1 => "ambiguous"
     [only] => if only.doubts == 0 { "repaired" } else { "doubtful" }
     else => "tied"
@@ -110,16 +122,67 @@ fn check(text: Str) -> Text {
   for at, reading in readings {
     allowed = if name == "ambiguous" and at == 1 { without_doubts } else { expected }
     expect allowed.any(each => {
-      each.text.bytes == reading.text and each.corrections == reading.corrections.size
+      each.text.bytes == reading.text and each.changes == changes_in(reading)
     })
   }
 
   name
 }
 
-test "a repair agrees with the model" (seed: Int) { _ = check(misleading_text(seed)) }
+// Each of these is put in place of what's on its left. The last few aren't tokens.
+const respellings: List<(Text, Text)> = [
+  ("N;", "b:1;"),
+  ("N;", "d:-1.5E+3;"),
+  ("N;", "d:-INF;"),
+  ("N;", "r:1;"),
+  ("N;", "R:02;"),
+  ("i:0;", "i:-7;"),
+  ("i:1;", "i:+1;"),
+  ("s:", "E:"),
+  ("s:", "s:0"),
+  ("a:", "a:00"),
+  (`"A":`, `"A\a:1:{":0`),
+  ("12345678", "1:23:45"),
+  ("x", `x s:2:"`),
+  ("x", "d:NAN;"),
+  ("x", " "),
+  ("i:0;", "b:0;"),
+  ("N;", "b:2;"),
+  ("N;", "d:1e;"),
+  ("N;", "r:-1;"),
+  (`"A"`, `"A;"`),
+]
+
+// Mixes in the rest of the format's tokens, leading zeros, content that's like a count, and
+// whitespace at the end.
+fn varied_text(seed: Int) -> Text {
+  var rng = random.new(~seed), text = misleading_text(seed)
+  for _ in 0..8 {
+    (plain, varied) = respellings[rng.below(respellings.size)]
+    if rng.choice(text.find_all_bytes(plain)) is some(at) {
+      text = text[..at] + varied + text[at + plain.size..]
+    }
+  }
+
+  text + ["", "", "\n", " \t\r\u{c}"][rng.below(4)]
+}
+
+test "a repair agrees with the model" (seed: Int) {
+  _ = check(misleading_text(seed))
+  _ = check(varied_text(seed))
+}
+
+test "it agrees on a fixed sample that has every kind of token" {
+  set_time_limit(120s)
+  var seen = Map<Text, Int>()
+  for seed in 0..20_000 { seen.increment(check(varied_text(seed))) }
+  expect ["valid", "repaired", "doubtful", "tied", "unrepairable"].all(name => {
+    (seen.get(name) else 0) >= 20
+  })
+}
 
 test "it agrees on a fixed sample, which has every outcome but :ambiguous" {
+  set_time_limit(120s)
   var seen = Map<Text, Int>()
   for seed in 0..20_000 { seen.increment(check(misleading_text(seed))) }
   expect seen.size == 5 and seen.all((_, times) => times >= 20)
@@ -127,6 +190,7 @@ test "it agrees on a fixed sample, which has every outcome but :ambiguous" {
 
 // Few stale counts fit an ending that lets the rest finish, so this tries each change of length.
 test "it agrees on crowded settings, after a search and replace" {
+  set_time_limit(120s)
   var rng = random.new(1), seen = Map<Text, Int>()
   for _ in 0..1_000 {
     setting = crowded_setting(edit rng, 2)

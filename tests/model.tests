@@ -1,64 +1,81 @@
 // A slow, plain model of a repair. It lists every reading of a text, and then applies the rules in
-// NOTES.md. It shares no code with the package, and knows only N, i, s, a, O and C.
+// NOTES.md. It shares no code with the package.
 
-// A reading of the text from some place up to `end`.
-pub data Candidate { end: Int, text: Text, doubts: Int, corrections: Int }
+// A count that a reading changes. Its digits are text[start..end], and `kind` is a CountKind's
+// name.
+pub data Change { start: Int, end: Int, kind: Text, stated: Int, actual: Int, nesting: Int }
 
-fn all_readings(text: Str) -> List<Candidate> {
-  values(text, 0).filter(each => each.end == text.size)
-}
+// A reading of the text from some place up to `end`. Its changes are in the order of the text.
+pub data Candidate { end: Int, text: Text, doubts: Int, changes: List<Change> }
 
-pub fn readings_without_doubts(text: Str) -> List<Candidate> {
-  all_readings(text).filter(each => each.doubts == 0)
+pub fn all_readings(text: Str) -> List<Candidate> {
+  values(text, 0)
+    .filter(each => text[each.end..].bytes.all(byte => " \t\n\r\u{c}".has(byte)))
+    .map(each => Candidate { ..each, text: each.text + text[each.end..] })
 }
 
 // Returns the readings that should win. If there's more than one, they tie.
-pub fn best_readings(text: Str) -> List<Candidate> {
-  all = all_readings(text)
-  least = all.map(each => (each.doubts, each.corrections)).min() else return []
-  all.filter(each => (each.doubts, each.corrections) == least)
+pub fn best_of(all: [Candidate]) -> List<Candidate> {
+  least = all.map(each => (each.doubts, each.changes.size)).min() else return []
+  all.filter(each => (each.doubts, each.changes.size) == least)
 }
 
-// `prefix` is all that comes before the count, with any class name's length put right.
-data Opening { letter: u8, end: Int, prefix: Text, count: Int, corrections: Int }
+data Number { start: Int, end: Int, value: Int }
 
-// Reads digits and then `suffix`. Returns the number, and the place after the suffix.
-fn number(text: Str, at: Int, suffix: Str) -> (Int, Int)? {
-  var end = at
+// An object's or a payload's opening has a `class`, which is its name's stated and actual lengths.
+data Opening { letter: u8, start: Int, end: Int, class: (Number, Int)?, count: Number? }
+
+// Reads digits, if `suffix` follows them.
+fn number(text: Str, start: Int, suffix: Str) -> Number? {
+  var end = start
   while end < text.size and text[end].is_digit() { end += 1 }
-  if text[end..].starts_with(suffix) {
-    (try text[at..end].to_int(), end + suffix.size)
-  } else {
-    none
+  if not text[end..].starts_with(suffix) { return none }
+  Number { start, end, value: try text[start..end].to_int() }
+}
+
+// `body` is what lies between the colon and the semicolon.
+fn is_scalar(letter: u8, body: Str) -> Bool {
+  match letter {
+    'b' => body == "0" or body == "1"
+    'i' => body.to_int() is not none
+    'r' | 'R' => body.to_int() is not none and body[0].is_digit()
+    else => {
+      body.to_float() is not none
+        or ["INF", "+INF", "-INF", "NAN", "+NAN", "-NAN"].any(word => word == body)
+    }
   }
 }
 
-fn opening(text: Str, at: Int) -> Opening? {
-  letter = try text.get(at)
-  if text[at..].starts_with("N;") {
-    return Opening { letter, end: at + 2, prefix: "", count: 0, corrections: 0 }
+fn opening(text: Str, start: Int) -> Opening? {
+  letter = try text.get(start)
+  if text[start..].starts_with("N;") {
+    return Opening { letter, start, end: start + 2, class: none, count: none }
   }
 
-  if text.get(at + 1) != ':' { return none }
-  var prefix: Text = text[at..at + 2], count_at = at + 2, corrections = 0
+  if text.get(start + 1) != ':' { return none }
+  if letter is 'b' | 'i' | 'd' | 'r' | 'R' {
+    (body, rest) = text[start + 2..].cut(';')
+    if rest is none or not is_scalar(letter, body) { return none }
+    return Opening { letter, start, end: start + body.size + 3, class: none, count: none }
+  }
+
+  var class: (Number, Int)? = none, count_at = start + 2
   if letter is 'O' | 'C' {
-    (stated, name_at) = try number(text, at + 2, `:"`)
-    name = text[name_at..].cut('"').0
-    count_at = name_at + name.size + 2
+    length = try number(text, start + 2, `:"`)
+    name = text[length.end + 2..].cut('"').0
+    count_at = length.end + name.size + 4
     if name == "" or name.has(';') or name.has('}') or text.get(count_at - 1) != ':' { return none }
-    prefix += "{name.size}:\"{name}\":"
-    corrections = Int(stated != name.size)
+    class = (length, name.size)
   }
 
   suffix = match letter {
-    'i' => ";"
-    's' => `:"`
+    's' | 'E' => `:"`
     'a' | 'O' | 'C' => ":\{"
     else => return none
   }
 
-  (count, end) = try number(text, count_at, suffix)
-  Opening { letter, end, prefix, count, corrections }
+  count = try number(text, count_at, suffix)
+  Opening { letter, start, end: count.end + 2, class, count }
 }
 
 fn hidden_values(text: Str, start: Int, end: Int) -> Int {
@@ -76,53 +93,90 @@ fn hidden_values(text: Str, start: Int, end: Int) -> Int {
 
 fn values(text: Str, at: Int) -> List<Candidate> {
   head = opening(text, at) else return []
+  count = head.count else return [kept(text, at, head.end)]
   match head.letter {
-    's' => strings(text, head, `"`, `";`)
-    'C' => strings(text, head, "\{", "}")
-    'a' | 'O' => lists(text, head)
-    else => [Candidate { end: head.end, text: text[at..head.end], doubts: 0, corrections: 0 }]
+    's' | 'E' => strings(text, head, count, `";`)
+    'C' => strings(text, head, count, "}")
+    else => lists(text, head, count)
   }
 }
 
-fn wrapped(head: Opening, count: Int, opener: Str, inside: Candidate, closer: Str) -> Candidate {
+fn kept(text: Str, start: Int, end: Int) -> Candidate {
+  Candidate { end, text: text[start..end], doubts: 0, changes: [] }
+}
+
+fn joined(first: Candidate, second: Candidate) -> Candidate {
   Candidate {
-    end: inside.end + closer.size,
-    text: "{head.prefix}{count}:{opener}{inside.text}{closer}",
-    doubts: inside.doubts,
-    corrections: inside.corrections + head.corrections + Int(count != head.count),
+    end: second.end,
+    text: first.text + second.text,
+    doubts: first.doubts + second.doubts,
+    changes: first.changes + second.changes,
   }
 }
 
-fn strings(text: Str, head: Opening, opener: Str, closer: Str) -> List<Candidate> {
-  stated_end = head.end + head.count
-  var contents = values(text, head.end).filter(nested => nested.end != stated_end)
-  for end in head.end..text.size {
-    if not text[end..].starts_with(closer) { continue }
-    doubts = if end == stated_end { 0 } else { hidden_values(text, head.end, end) }
-    contents.push(Candidate { end, text: text[head.end..end], doubts, corrections: 0 })
-  }
-
-  contents.retain(content => text[content.end..].starts_with(closer))
-  contents.map(content => wrapped(head, content.text.size, opener, content, closer))
-}
-
-fn followed_by_values(text: Str, before: Candidate) -> List<Candidate> {
-  values(text, before.end).map(next => Candidate {
-    end: next.end,
-    text: before.text + next.text,
-    doubts: before.doubts + next.doubts,
-    corrections: before.corrections + next.corrections,
+// Continues a reading to the end of a count. One that's right keeps its leading zeros.
+fn with_count(text: Str, before: Candidate, count: Number, kind: Str, actual: Int) -> Candidate {
+  Number { start, end, value } = count
+  if value == actual { return joined(before, kept(text, before.end, end)) }
+  joined(before, Candidate {
+    end,
+    text: "{text[before.end..start]}{actual}",
+    doubts: 0,
+    changes: [Change { start, end, kind, stated: value, actual, nesting: 0 }],
   })
 }
 
-fn lists(text: Str, head: Opening) -> List<Candidate> {
+table kind_after(letter: u8) -> Str {
+  'a'  => "list_size"
+  'O'  => "field_count"
+  'C'  => "payload_length"
+  else => "string_length"
+}
+
+fn wrapped(text: Str, head: Opening, actual: Int, inside: Candidate, closer: Str) -> Candidate {
+  count = head.count else panic("a scalar has nothing inside it")
+  var whole = kept(text, head.start, head.start)
+  if head.class is some((length, name_size)) {
+    whole = with_count(text, whole, length, "class_name_length", name_size)
+  }
+
+  whole = with_count(text, whole, count, kind_after(head.letter), actual)
+  whole = joined(joined(whole, kept(text, count.end, head.end)), inside)
+  joined(whole, kept(text, inside.end, inside.end + closer.size))
+}
+
+fn nested(inner: Candidate) -> Candidate {
+  Candidate {
+    ..inner,
+    changes: inner.changes.map(each => Change { ..each, nesting: each.nesting + 1 }),
+  }
+}
+
+fn strings(text: Str, head: Opening, length: Number, closer: Str) -> List<Candidate> {
+  stated_end = head.end + length.value
+  var contents = values(text, head.end).filter(inner => inner.end != stated_end).map(nested)
+  for end in head.end..text.size {
+    if not text[end..].starts_with(closer) { continue }
+    doubts = if end == stated_end { 0 } else { hidden_values(text, head.end, end) }
+    contents.push(Candidate { ..kept(text, head.end, end), doubts })
+  }
+
+  contents.retain(content => text[content.end..].starts_with(closer))
+  contents.map(content => wrapped(text, head, content.text.size, content, closer))
+}
+
+fn followed_by_values(text: Str, before: Candidate) -> List<Candidate> {
+  values(text, before.end).map(next => joined(before, next))
+}
+
+fn lists(text: Str, head: Opening, stated: Number) -> List<Candidate> {
   var found = List<Candidate>(), size = 0
-  var bodies: List<Candidate> = [Candidate { end: head.end, text: "", doubts: 0, corrections: 0 }]
+  var bodies: List<Candidate> = [kept(text, head.end, head.end)]
   while not bodies.is_empty() {
-    doubts = if size < head.count { 1 } else { 2 * (size - head.count) }
+    doubts = if size < stated.value { 1 } else { 2 * (size - stated.value) }
     for body in bodies {
       if text.get(body.end) != '}' { continue }
-      found.push(wrapped(head, size, "\{", Candidate { ..body, doubts: body.doubts + doubts }, "}"))
+      found.push(wrapped(text, head, size, Candidate { ..body, doubts: body.doubts + doubts }, "}"))
     }
 
     bodies = bodies
