@@ -2,7 +2,7 @@
 
 import random { Rng }
 import recount
-import ./model { Change, all_readings, best_of }
+import ./model { Candidate, Change, all_readings, best_of }
 import ./settings { crowded_setting, written }
 
 const fragments: List<Text> = [
@@ -89,6 +89,10 @@ fn changes_in(reading: recount.Reading) -> List<Change> {
   })
 }
 
+fn is_among(reading: recount.Reading, candidates: [Candidate]) -> Bool {
+  candidates.any(each => each.text.bytes == reading.text and each.changes == changes_in(reading))
+}
+
 // Returns the name of the outcome that both agreed on.
 fn check(text: Str) -> Text {
   all = all_readings(text)
@@ -121,9 +125,7 @@ fn check(text: Str) -> Text {
   expect Set.of(readings.map(reading => reading.text)).size == readings.size
   for at, reading in readings {
     allowed = if name == "ambiguous" and at == 1 { without_doubts } else { expected }
-    expect allowed.any(each => {
-      each.text.bytes == reading.text and each.changes == changes_in(reading)
-    })
+    expect is_among(reading, allowed)
   }
 
   name
@@ -201,4 +203,59 @@ test "it agrees on crowded settings, after a search and replace" {
   }
 
   expect ["repaired", "ambiguous", "tied"].all(name => (seen.get(name) else 0) >= 20)
+}
+
+// Returns none if the text is unrepairable.
+fn answer(text: Str, budget: Size) -> recount.Outcome? {
+  recount.repair(text, budget) catch :unrepairable { return none }
+}
+
+// Tries every budget until one is enough. Returns how many of those that weren't gave a reading.
+fn check_budgets(text: Str) -> Int {
+  _ = check(text)
+  full = answer(text, recount.default_budget)
+  var budget = 0, readings = 0
+  while answer(text, budget) is some(:out_of_budget(so_far)) {
+    if so_far is some(reading) {
+      expect is_among(reading, all_readings(text))
+      readings += 1
+    }
+
+    budget += 1
+  }
+
+  // They're compared as they print, since a NaN isn't equal to itself.
+  for enough in [budget, budget + 1, 2 * budget] {
+    expect answer(text, enough).map(outcome => "{outcome}") == full.map(outcome => "{outcome}")
+  }
+
+  readings
+}
+
+test "every budget gives the model's answer, or says that it ran out" (seed: Int) {
+  _ = check_budgets(varied_text(seed))
+}
+
+test "it does on a fixed sample, in which some budgets run out after a reading is found" {
+  set_time_limit(120s)
+  var readings = 0
+  for seed in 0..4_000 { readings += check_budgets(varied_text(seed)) }
+  expect readings >= 20
+}
+
+test "it does on the crowded settings that get a warning" {
+  set_time_limit(120s)
+  var rng = random.new(2), warnings = 0
+  for _ in 0..1_000 {
+    setting = crowded_setting(edit rng, 2)
+    if written(setting, "z", "z").size > 110 { continue }
+    for old_size in 0..60 {
+      text = written(setting, "Q".repeat(old_size), "z")
+      if recount.repair(text) is not :ambiguous(_, _) | :tied(_, _) { continue }
+      _ = check_budgets(text)
+      warnings += 1
+    }
+  }
+
+  expect warnings >= 40
 }
