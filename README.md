@@ -29,7 +29,7 @@ fn main() {
 | `:ambiguous(first, other)` | Two or more readings are without doubts. `first` has the fewest corrections, but may not be the one that you meant. `other` is any one of the rest. |
 | `:doubtful(reading)` | One reading is best, but it has *doubts*: it changes a list's size, or leaves what looks like a value unread inside a stale string. |
 | `:tied(one, other)` | At least these two readings are best, with equal doubts and equally few corrections. |
-| `:out_of_budget(reading?)` | The search ran out of steps before it could tell which of those it is. It gives the best reading so far, but there seldom is one. |
+| `:out_of_budget(reading?)` | The search ran out of steps before it could tell which of those it is. It gives the best reading so far, unless that's too deep, but there seldom is one. |
 
 It fails with `:unrepairable` if no change of counts would help, or `:too_deep` if a reading that it would return is past PHP's 4,096 levels. `parse(text)` is the strict parser alone. Both take bytes in any encoding. Objects and references come back as plain data, which value.stet describes, and correction.stet describes a correction. NOTES.md says how readings are ranked.
 

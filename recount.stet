@@ -27,7 +27,7 @@ pub type Outcome =
   // string. This is the best of them, but the damage may be more than a search and replace.
   | doubtful(Reading)
   | tied(Reading, Reading)   // These are equally good, and there may be more that are.
-  | out_of_budget(Reading?)  // This is the best so far, if any was found.
+  | out_of_budget(Reading?)  // This is the best so far, if there's one that isn't too deep.
 
 // A step reads one token, or tries one ending of a string.
 pub const default_budget = 1_000_000
@@ -80,19 +80,20 @@ fn outcome_of(text: [u8], findings: Findings) -> Outcome fails Problem {
   claim if succeeds and result is :repaired(_) | :doubtful(_) { findings.rival is none }
   claim if succeeds and result is :repaired(_) { findings.doubts == 0 }
 
-  corrections = findings.best else {
-    if findings.is_complete { fail :unrepairable }
-    return :out_of_budget(none)
-  }
-
+  if not findings.is_complete { return :out_of_budget(best_so_far(text, findings)) }
+  corrections = findings.best else fail :unrepairable
   best = reading_of(text, corrections)
-  if not findings.is_complete { return :out_of_budget(best) }
   if findings.rival is some(rival) {
     other = reading_of(text, rival)
     return if rival.size == corrections.size { :tied(best, other) } else { :ambiguous(best, other) }
   }
 
   if findings.doubts > 0 { :doubtful(best) } else { :repaired(best) }
+}
+
+// One that's too deep is left out, and isn't a failure, since more steps might find a better one.
+fn best_so_far(text: [u8], findings: Findings) -> Reading? {
+  reading_of(text, try findings.best) catch _ { return none }
 }
 
 // The search only proposes corrections. The value comes from parsing the corrected text strictly.

@@ -189,3 +189,15 @@ test "a text isn't repaired just because its other reading is too deep to return
   expect repair(with_deep_rival(2)) is :ambiguous(_, _)
   expect repair(with_deep_rival(4096)) fails :too_deep
 }
+
+test "a budget that runs out is reported, even if the best reading so far is too deep to return" {
+  set_time_limit(120s)
+
+  // The first count fits an ending past the deep list, but that reading is found second.
+  deep = "a:1:\{i:0;".repeat(4096) + "N;" + "}".repeat(4096)
+  content = `x";i:1;` + deep + `i:2;s:2:"y";i:3;s:13:"z`
+  text = "a:6:\{i:0;s:{content.size}:\"{content}\";" + `i:4;s:1:"w";}`
+  enough = 20_000.partition_point(budget => summary(text, budget)[0] == "out_of_budget")
+  expect summary(text, enough)[0] == "doubtful"
+  for budget in enough - 10..enough { expect summary(text, budget)[0] == "out_of_budget" }
+}
