@@ -3,6 +3,7 @@
 pub module
 
 import ./correction { are_of_counts, corrected, differs_only_by, without_digits }
+import ./grammar { spells }
 import ./search { Findings, search }
 import ./strict
 import ./token
@@ -33,7 +34,14 @@ pub type Outcome =
 pub const default_budget = 1_000_000
 
 // Parses text whose counts are all right, and repairs nothing.
-pub fn parse(text: [u8]) -> Value fails Problem { strict.parse(text) }
+pub fn parse(text: [u8]) -> Value fails Problem {
+  claim if succeeds { spells(text, result) }
+  claim every expected: Value {
+    if spells(text, expected) { succeeds or fails :too_deep }
+  }
+
+  strict.parse(text)
+}
 
 // Parses the text strictly, and if that fails, searches for its best reading, in at most `budget`
 // steps. Fails with :unrepairable if no change to its counts would make it valid.
@@ -41,6 +49,10 @@ pub fn repair(text: [u8], budget: Size = default_budget) -> Outcome fails Proble
   claim (succeeds and result is :valid(_)) == is_valid(text)
   claim if succeeds and result is :valid(reading) {
     reading.text == text and reading.corrections.is_empty()
+  }
+
+  claim every expected: Value {
+    if spells(text, expected) { (succeeds and result is :valid(_)) or fails :too_deep }
   }
 
   claim if succeeds { every_reading_is_faithful(text, result) }
@@ -63,6 +75,7 @@ spec fn is_faithful(text: [u8], reading: Reading) -> Bool {
     and differs_only_by(text, reading.text, reading.corrections)
     and without_digits(reading.text) == without_digits(text)
     and parses_to(reading.text, reading.value)
+    and spells(reading.text, reading.value)
 }
 
 spec fn every_reading_is_faithful(text: [u8], outcome: Outcome) -> Bool {

@@ -1,5 +1,8 @@
 // Parses serialized text whose counts are all right.
 
+import ./grammar {
+  after_entries, after_list, earlier_entries_are_written, after_opening, after_value, spells,
+}
 import ./token { ClassName, Count, Token, closer, token_at }
 import ./value { Entry, Value }
 
@@ -22,6 +25,13 @@ Problem is Shown {
 
 // Whitespace may follow the value, as it does in a file that ends with a newline.
 pub fn parse(text: [u8]) -> Value fails Problem {
+  claim if succeeds { spells(text, result) }
+
+  // Nothing that's well written is called malformed.
+  claim every value: Value {
+    if spells(text, value) { succeeds or fails :too_deep }
+  }
+
   var parser = Parser { text, at: 0 }
   root = parser.value(parser.token()) catch TooDeep(_) { fail Problem.too_deep }
   if parser.at != text.trim_end().size { fail Problem.malformed(parser.at) }
@@ -31,6 +41,15 @@ pub fn parse(text: [u8]) -> Value fails Problem {
 type Parser { text: [u8], at: Size }
 
 fn Parser.token(edit self) -> Token {
+  claim @text == old @text
+  claim if succeeds {
+    result.start == old @at and result.end == @at and result.is_read_from(@text)
+  }
+
+  claim every value: Value {
+    if after_opening(@text, old @at, value) is not none { succeeds }
+  }
+
   next = token_at(@text, @at) else fail Problem.malformed(@at)
   @at = next.end
   next
@@ -39,6 +58,14 @@ fn Parser.token(edit self) -> Token {
 // Reads the rest of the value that `opening` began.
 fn Parser.value(edit self, opening: Token) -> Value {
   max_depth depth_limit
+  proved require opening.is_read_from(@text) and @at == opening.end
+  claim @text == old @text
+  claim if succeeds { after_value(@text, opening.start, result) == @at }
+  claim every value: Value {
+    if after_value(@text, opening.start, value) is some(end) {
+      (succeeds and @at == end) or fails TooDeep
+    }
+  }
 
   match opening.shape {
     :null => :null
@@ -69,8 +96,34 @@ fn Parser.class_name(self, class: ClassName) -> List<u8> {
 }
 
 fn Parser.entries(edit self, size: Count) -> List<Entry> {
+  proved require size.stated >= 0
+  claim @text == old @text
+  claim if succeeds {
+    result.size == size.stated and after_list(@text, old @at, result) == @at
+  }
+
+  claim every written: List<Entry> {
+    if written.size == size.stated and after_list(@text, old @at, written) is some(end) {
+      (succeeds and @at == end) or fails TooDeep
+    }
+  }
+
   var entries = List<Entry>()
-  for _ in 0..size.stated {
+  for done in 0..size.stated {
+    invariant @text == old @text and entries.size == done
+    invariant after_entries(@text, old @at, entries, done) == @at
+    invariant every written: List<Entry> {
+      if after_entries(@text, old @at, written, done) is some(end) { @at == end }
+    }
+
+    prove every written: List<Entry> {
+      if written.size == size.stated and after_list(@text, old @at, written) is not none {
+        after_entries(@text, old @at, written, done + 1) is not none
+      }
+    } by {
+      earlier_entries_are_written(@text, old @at, written, done + 1, written.size)
+    }
+
     opening = @token()
     if not opening.can_be_key() { fail Problem.malformed(opening.start) }
     key = @value(opening)

@@ -1,6 +1,9 @@
 // Reads the tokens of PHP's serialize format. A token is a whole scalar, such as `i:5;`, or the
 // opening of something counted, such as `s:5:"` or `a:2:{`. No count is trusted here.
 
+import ./grammar { after_opening }
+import ./value { Value }
+
 pub type CountKind = string_length | list_size | class_name_length | field_count | payload_length
 
 // A count as it's written. Its digits are text[start..end].
@@ -52,6 +55,10 @@ pub fn Count.stated_end(self, text: [u8], start: Size) -> Size? {
 // Returns the token that begins at `start`, if one does.
 pub fn token_at(text: [u8], start: Size) -> Token? {
   claim if result is some(token) { start < token.end <= text.size }
+  claim if result is some(token) { token.start == start and token.is_read_from(text) }
+  claim if result is none {
+    every value: Value { after_opening(text, start, value) is none }
+  }
 
   var cursor = Cursor { text, at: start }
   shape = try cursor.shape()
@@ -122,3 +129,47 @@ fn Cursor.class_name(edit self) -> ClassName? {
 const ends_class_name = ascii_set("\";}")
 
 fn to_float(number: [u8]) -> F64? { number.to_float() else number.to_inf_or_nan() }
+
+// Says that the token is the opening of just those values that the grammar opens at its place.
+pub spec fn Token.is_read_from(self, text: [u8]) -> Bool {
+  @end <= text.size and @shape.is_well_formed(text) and every value: Value {
+    after_opening(text, @start, value)
+      == if @shape.announces(text, value) { some(@end) } else { none }
+  }
+}
+
+spec fn ClassName.names(self, text: [u8], name: [u8]) -> Bool {
+  @length.stated == name.size and text.slice(@start, @end) == name
+}
+
+// Says that the value is of this shape, and has the class and the size that it states.
+spec fn Shape.announces(self, text: [u8], value: Value) -> Bool {
+  match self {
+    :null => value is :null
+    :bool(truth) => value is :bool(other) and other == truth
+    :int(number) => value is :int(other) and other == number
+    :float(number) => value is :float(other) and identical(other, number)
+    :object_reference(number) => value is :object_reference(other) and other == number
+    :reference(number) => value is :reference(other) and other == number
+    :string(length) => value is :string(bytes) and length.stated == bytes.size
+    :enum_case(length) => value is :enum_case(bytes) and length.stated == bytes.size
+    :custom(class, length) =>
+      value is :custom(name, payload) and class.names(text, name) and length.stated == payload.size
+    :list(size) => value is :list(entries) and size.stated == entries.size
+    :object(class, size) =>
+      value is :object(name, entries) and class.names(text, name) and size.stated == entries.size
+  }
+}
+
+spec fn Shape.is_well_formed(self, text: [u8]) -> Bool {
+  match self {
+    :string(length) | :enum_case(length) => length.kind == :string_length and length.stated >= 0
+    :custom(class, length) => class.start <= class.end <= text.size
+      and length.kind == :payload_length
+      and length.stated >= 0
+    :list(size) => size.kind == :list_size and size.stated >= 0
+    :object(class, size) =>
+      class.start <= class.end <= text.size and size.kind == :field_count and size.stated >= 0
+    else => true
+  }
+}
