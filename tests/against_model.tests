@@ -205,6 +205,32 @@ test "it agrees on crowded settings, after a search and replace" {
   expect ["repaired", "ambiguous", "tied"].all(name => (seen.get(name) else 0) >= 20)
 }
 
+test "it agrees on each kind of value, with any one byte lost, added or changed" {
+  sample = each(
+    "N;",
+    "b:1;",
+    "i:-9223372036854775808;",
+    "d:-1.5E+3;",
+    "d:NAN;",
+    "r:9223372036854775807;",
+    "R:1;",
+    `s:3:"a";";`,
+    `E:3:"A:b";`,
+    `a:2:{i:0;N;s:1:"k";a:0:{}}`,
+    `O:1:"A":1:{s:1:"k";s:4:"i:1;";}`,
+    `C:1:"A":3:{N;}}`,
+  )
+
+  for at in 0..=sample.size {
+    rest = sample[min(at + 1, sample.size)..]
+    _ = check(sample[..at] + rest)
+    for byte in 0..128 {
+      _ = check("{sample[..at]}{Char(u8(byte))}{rest}")
+      _ = check("{sample[..at]}{Char(u8(byte))}{sample[at..]}")
+    }
+  }
+}
+
 // Returns none if the text is unrepairable.
 fn answer(text: Str, budget: Size) -> recount.Outcome? {
   recount.repair(text, budget) catch :unrepairable { return none }
