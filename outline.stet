@@ -5,12 +5,29 @@ import ./token { CountKind, Token, closer, token_at }
 
 // Each list is in the order of the text.
 pub type Outline { tokens: List<Token>, quotes: List<Int>, braces: List<Int> }
+  claim every token in @tokens { token.start < token.end }
+  claim every j in 0..@tokens.size {
+    every i in 0..j { @tokens[i].start < @tokens[j].start }
+  }
+
+pub spec fn Outline.is_of(self, text: [u8]) -> Bool {
+  every token in @tokens { token.end <= text.size }
+}
+
+pub spec fn Outline.tokens_from(self, at: Int) -> Int { @tokens.count(each => each.start >= at) }
 
 // In any reading, a token is first in the text, or follows another token or a closer. So text such
 // as the `b:1;` in `.x{b:1;}` isn't taken for one.
 pub fn Outline.new(text: [u8]) -> Outline {
+  claim result.is_of(text)
+
   var tokens = List<Token>(), at = 0
   while at < text.size {
+    invariant every token in tokens { token.start < token.end <= min(at, text.size) }
+    invariant every j in 0..tokens.size {
+      every i in 0..j { tokens[i].start < tokens[j].start }
+    }
+
     if token_at(text, at) is some(found) {
       tokens.push(found)
       at = found.end
@@ -32,11 +49,18 @@ fn follows_closer(text: [u8], at: Size) -> Bool {
 }
 
 fn Outline.tokens_before(self, at: Size) -> Size {
+  claim result == @tokens.size - @tokens_from(at)
+
   @tokens.partition_point(each => each.start < at)
 }
 
 // Returns the token that begins at `at`, if one does.
 pub fn Outline.token_at(self, at: Size) -> Token? {
+  claim if result is some(token) { at == token.start < token.end }
+  claim if result is not none {
+    every later: Size { later <= at or @tokens_from(later) < @tokens_from(at) }
+  }
+
   next = try @tokens.get(@tokens_before(at))
   if next.start == at { next } else { none }
 }

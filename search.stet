@@ -8,6 +8,8 @@
 // their place in the text. Every step moves forward and none lowers that total, so by a state's
 // turn its best path is known, and so is whether another has as few doubts.
 
+part proofs/search
+
 import ./correction { Correction }
 import ./outline { Outline }
 import ./token { Count, Token, closer, token_at }
@@ -108,7 +110,22 @@ type Graph {
   nodes: List<Node>,
   ids: Map<State, NodeId>,
   turns: Heap<Turn>,
+  now: ProofOnly<Turn> = proof_only(Turn { doubts: 0, at: 0, id: 0 }),  // The latest turn.
 }
+  claim @outline.is_of(@text)
+  claim every state, id in @ids { id < @nodes.size and @nodes[id].state == state }
+  claim every node in @nodes {
+    @has_opener_of(node.state) and node.short_lists == @short_lists_in(node.state)
+  }
+
+  // Turns are taken in order, and none is queued behind the latest.
+  claim is_heap(@turns.items(), comes_first)
+  claim every turn in @turns.items() {
+    turn.id < @nodes.size and turn.at == @nodes[turn.id].state.at and not comes_first(turn, @now)
+  }
+
+  // So a state's paths are all known by its turn, and none that's found later can change it.
+  claim every method except [explore] { @builds_on(old self) }
 
 fn Graph.new(text: [u8]) -> Graph {
   trimmed = text.trim_end()
@@ -141,6 +158,7 @@ fn Graph.explore(edit self, budget: Size) -> Bool {
     if @nodes[turn.id].state == @finish() { break }
     if steps == budget { return false }
     steps += 1
+    @now = proof_only(turn)
     @expand(turn.id)
   }
 
@@ -149,9 +167,16 @@ fn Graph.explore(edit self, budget: Size) -> Bool {
 
 // Records a path to a state, as its cheapest or as a rival, unless one with fewer doubts is known.
 fn Graph.reach(edit self, state: State, cost_before: Cost, step: Step?) {
+  proved require if step is some(last) {
+    @is_turn_of(last.from)
+      and @moves_on(last.from, state, cost_before.doubts - @nodes[last.from].cost.doubts)
+  } else {
+    @nodes.is_empty() and state.opener is none and @now.doubts == 0 and @now.at == 0
+  }
+
   cost = Cost { ..cost_before, doubts: cost_before.doubts + @size_doubts(state) }
-  id = @ids.get_or_insert(state, @nodes.size)
   node = Node { state, cost, short_lists: @short_lists(state), step, rival: none, is_tied: false }
+  id = @ids.get_or_insert(state, @nodes.size)
   turn = Turn { doubts: node.least_doubts(), at: state.at, id }
   if id == @nodes.size {
     @nodes.push(node)
@@ -175,6 +200,8 @@ fn Graph.size_doubts(self, state: State) -> Size {
 // list in which many counts fit by chance is searched once for each number of entries lost that
 // way.
 fn Graph.short_lists(self, state: State) -> Size {
+  claim result == @short_lists_in(state)
+
   opener = state.opener else return 0
   tokens_left = @outline.tokens_between(state.at, @text.size)
   is_short = match state.expecting {
@@ -188,6 +215,8 @@ fn Graph.short_lists(self, state: State) -> Size {
 
 // Takes a step that closes nothing.
 fn Graph.advance(edit self, from: NodeId, state: State, doubts: Size = 0) {
+  proved require @moves_on(from, state, doubts)
+
   cost = @nodes[from].cost
   @reach(state, Cost { ..cost, doubts: cost.doubts + doubts }, Step { from, closing: none })
 }
@@ -195,6 +224,10 @@ fn Graph.advance(edit self, from: NodeId, state: State, doubts: Size = 0) {
 // Takes a step that closes a list or a string, whose closer is at `end`. `growth` is that of the
 // counts inside it.
 fn Graph.close(edit self, from: NodeId, closing: Closing, end: Size, growth: Int = 0) {
+  proved require @is_turn_of(from) and closing.opener < @nodes.size
+  proved require @nodes[closing.opener].state.at <= @nodes[from].state.at <= end
+  proved require @nodes[closing.opener].short_lists == @nodes[from].short_lists
+
   outer = @nodes[closing.opener].state
   cost = @nodes[from].cost
   corrections = @corrections_at(closing)
@@ -217,6 +250,8 @@ fn Graph.close(edit self, from: NodeId, closing: Closing, end: Size, growth: Int
 }
 
 fn Graph.expand(edit self, id: NodeId) {
+  proved require @is_turn_of(id)
+
   state = @nodes[id].state
   match state.expecting {
     :only_value | :entry_value(_) => @read_value(id)
@@ -227,6 +262,8 @@ fn Graph.expand(edit self, id: NodeId) {
 }
 
 fn Graph.read_value(edit self, id: NodeId) {
+  proved require @is_turn_of(id)
+
   state = @nodes[id].state
   nesting = state.nesting
   next = @outline.token_at(state.at) else return
@@ -261,6 +298,10 @@ fn Graph.read_value(edit self, id: NodeId) {
 fn Graph.is_list_end(self, at: Size) -> Bool { @text.get(at) == '}' }
 
 fn Graph.close_list(edit self, id: NodeId, entries_left: Int) {
+  proved require @is_turn_of(id)
+    and @nodes[id].state.expecting is :key(_)
+    and @is_list_end(@nodes[id].state.at)
+
   state = @nodes[id].state
   opener = @opener_of(id)
   actual = count_of(@opening(opener)).stated - entries_left
@@ -269,6 +310,8 @@ fn Graph.close_list(edit self, id: NodeId, entries_left: Int) {
 
 // A string that ends where its count says is valid whatever it holds, so it's never read as nested.
 fn Graph.close_nested_string(edit self, id: NodeId) {
+  proved require @is_turn_of(id) and @nodes[id].state.expecting is :end
+
   state = @nodes[id].state
   opener = @opener_of(id)
   opening = @opening(opener)
@@ -280,6 +323,8 @@ fn Graph.close_nested_string(edit self, id: NodeId) {
 }
 
 fn Graph.close_or_extend_string(edit self, id: NodeId) {
+  proved require @is_turn_of(id) and @nodes[id].state.expecting is :string_end
+
   at = @nodes[id].state.at
   opener = @opener_of(id)
   @close(id, Closing { opener, actual: at - @opening(opener).end }, at)
@@ -289,6 +334,10 @@ fn Graph.close_or_extend_string(edit self, id: NodeId) {
 // Extends a stale string from `reached` to its first ending at or after `earliest`. The ending that
 // its count names is passed over, since the string isn't stale if it ends there.
 fn Graph.extend_string(edit self, from: NodeId, opener: NodeId, reached: Size, earliest: Size) {
+  proved require @is_turn_of(from) and opener < @nodes.size
+  proved require @nodes[opener].state.at <= @nodes[from].state.at < earliest
+  proved require @nodes[opener].short_lists == @nodes[from].short_lists
+
   opening = @opening(opener)
   length = count_of(opening)
   var end = @outline.next_ending(length.kind, earliest) else return
