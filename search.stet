@@ -118,6 +118,8 @@ type Graph {
     @has_opener_of(node.state) and node.short_lists == @short_lists_in(node.state)
   }
 
+  claim every node in @nodes { @accounts_for(node) }
+
   // Turns are taken in order, and none is queued behind the latest.
   claim is_heap(@turns.items(), comes_first)
   claim every turn in @turns.items() {
@@ -173,6 +175,15 @@ fn Graph.reach(edit self, state: State, cost_before: Cost, step: Step?) {
   } else {
     @nodes.is_empty() and state.opener is none and @now.doubts == 0 and @now.at == 0
   }
+
+  proved require @leads_to(step, state.at) and cost_before.corrections == @corrections_by(step)
+  claim @ids.get(state) is some(id)
+    and @nodes[id].has_taken_in(
+      (old self).node_of(state),
+      cost_before.doubts + (old self).size_doubts(state),
+      cost_before.corrections,
+    )
+  claim every id, node in old @nodes { node.state == state or @nodes[id] == node }
 
   cost = Cost { ..cost_before, doubts: cost_before.doubts + @size_doubts(state) }
   node = Node { state, cost, short_lists: @short_lists(state), step, rival: none, is_tied: false }
@@ -361,6 +372,8 @@ fn count_of(opening: Token) -> Count { opening.count() else panic("an opening ha
 
 // Returns the corrections to the opening of the list or string that was closed.
 fn Graph.corrections_at(self, closing: Closing) -> List<Correction> {
+  claim result.size == @corrections_in(Step { from: 0, closing })
+
   opening = @opening(closing.opener)
   nesting = @nodes[closing.opener].state.nesting
   var corrections = List<Correction>()
@@ -380,6 +393,15 @@ fn add_if_stale(edit corrections: List<Correction>, count: Count, actual: Size, 
 }
 
 fn Graph.findings(self, is_complete: Bool) -> Findings {
+  claim result.is_complete == is_complete and result.doubts == @doubts()
+  claim (result.best is none) == (@finish_id() is none)
+  claim (result.rival is not none) == (@has_tie() or (@has_rival() and @doubts() == 0))
+  claim if result.rival is some(rival) {
+    result.best is some(best)
+      and best.size <= rival.size
+      and (best.size == rival.size) == @has_tie()
+  }
+
   finish = @ids.get(@finish()) else return no_reading(is_complete)
   best = @path_to(finish, none)
   doubts = @nodes[finish].cost.doubts
@@ -399,8 +421,27 @@ fn Graph.findings(self, is_complete: Bool) -> Findings {
 
 // Returns the steps of the cheapest path, last first. It comes to `fork` by that node's rival step.
 fn Graph.path_to(self, finish: NodeId, fork: NodeId?) -> List<Step> {
+  proved require finish < @nodes.size
+  claim result.sum(step => @corrections_in(step)) == @corrections_to(finish, fork)
+  claim if fork is none {
+    every other: NodeId {
+      @passes(finish, other) == (other == finish or result.any(step => step.from == other))
+    }
+  }
+
   var steps = List<Step>(), id = finish
   while (if id == fork { @nodes[id].rival } else { @nodes[id].step }) is some(step) {
+    invariant id < @nodes.size
+    invariant steps.sum(each => @corrections_in(each)) + @corrections_to(id, fork)
+      == @corrections_to(finish, fork)
+    invariant id == finish or steps.any(each => each.from == id)
+    invariant if fork is none {
+      every other: NodeId {
+        @passes(finish, other)
+          == (other == finish or steps.any(each => each.from == other) or @passes(id, other))
+      }
+    }
+
     steps.push(step)
     id = step.from
   }
@@ -409,8 +450,15 @@ fn Graph.path_to(self, finish: NodeId, fork: NodeId?) -> List<Step> {
 }
 
 fn Graph.corrections_on(self, path: [Step]) -> List<Correction> {
-  var corrections =
-    path.filter_map(step => step.closing).flat_map(closing => @corrections_at(closing))
+  claim result.size == path.sum(step => @corrections_in(step))
+
+  var corrections = List<Correction>()
+  for done, step in path {
+    invariant corrections.size == path[..done].sum(each => @corrections_in(each))
+
+    if step.closing is some(closing) { corrections.append(@corrections_at(closing)) }
+  }
+
   corrections.sort_by_int(correction => correction.start)
   corrections
 }

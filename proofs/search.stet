@@ -56,3 +56,107 @@ spec fn Graph.moves_on(self, from: NodeId, state: State, doubts: Int) -> Bool {
     and @nodes[from].state.at < state.at
     and @nodes[from].short_lists <= doubts + @size_doubts(state) + @short_lists_in(state)
 }
+
+// How many of an opening's counts are wrong, if `actual` is what its last one should say.
+spec fn stale_counts(opening: Token?, actual: Int) -> Int {
+  claim result >= 0
+
+  token = opening else return 0
+  match token.shape {
+    :object(class, count) | :custom(class, count) =>
+      Int(class.length.stated != class.end - class.start) + Int(count.stated != actual)
+    :string(count) | :enum_case(count) | :list(count) => Int(count.stated != actual)
+    else => 0
+  }
+}
+
+spec fn Graph.corrections_in(self, step: Step) -> Int {
+  closing = step.closing else return 0
+  opener = @nodes.get(closing.opener) else return 0
+  stale_counts(@outline.token_at(opener.state.at), closing.actual)
+}
+
+// The corrections on the path that ends with this step.
+spec fn Graph.corrections_by(self, step: Step?) -> Int {
+  last = step else return 0
+  (@nodes.get(last.from)?.cost.corrections else 0) + @corrections_in(last)
+}
+
+spec fn Graph.leads_to(self, step: Step?, at: Int) -> Bool {
+  last = step else return true
+  last.from < @nodes.size
+    and @nodes[last.from].is_settled(@now)
+    and @nodes[last.from].state.at < at
+    and (last.closing?.opener else 0) < @nodes.size
+}
+
+// Says that the node's cost is that of its path, and that its rival is no cheaper.
+spec fn Graph.accounts_for(self, node: Node) -> Bool {
+  @leads_to(node.step, node.state.at)
+    and @leads_to(node.rival, node.state.at)
+    and node.cost.corrections == @corrections_by(node.step)
+    and (node.rival is none or @corrections_by(node.rival) >= node.cost.corrections)
+    and node.is_tied
+      == (node.rival is not none and @corrections_by(node.rival) == node.cost.corrections)
+}
+
+// Says whether the cheapest path to `last` goes through `id`.
+spec fn Graph.passes(self, last: NodeId, id: NodeId) -> Bool {
+  decreases @nodes.get(last)?.state.at else 0
+  claim if result {
+    id < @nodes.size
+      and last < @nodes.size
+      and (id == last or @nodes[id].state.at < @nodes[last].state.at)
+  }
+
+  node = @nodes.get(last) else return false
+  if last == id { return true }
+  step = node.step else return false
+  step.from < @nodes.size and @nodes[step.from].state.at < node.state.at and @passes(step.from, id)
+}
+
+// The corrections on the cheapest path to `last`, if it comes to `fork` by that node's rival step.
+spec fn Graph.corrections_to(self, last: NodeId, fork: NodeId?) -> Int {
+  node = @nodes.get(last) else return 0
+  if fork is some(id) and @passes(last, id) {
+    node.cost.corrections + @corrections_by(@nodes[id].rival) - @nodes[id].cost.corrections
+  } else {
+    node.cost.corrections
+  }
+}
+
+spec fn Graph.finish_id(self) -> NodeId? { @ids.get(@finish()) }
+
+// Says whether two paths with as few doubts and corrections meet on the best one.
+spec fn Graph.has_tie(self) -> Bool {
+  finish = @finish_id() else return false
+  any id in 0..@nodes.size { @passes(finish, id) and @nodes[id].is_tied }
+}
+
+// Says whether two paths with as few doubts meet on the best one.
+spec fn Graph.has_rival(self) -> Bool {
+  finish = @finish_id() else return false
+  any id in 0..@nodes.size { @passes(finish, id) and @nodes[id].rival is not none }
+}
+
+spec fn Graph.doubts(self) -> Int {
+  finish = @finish_id() else return 0
+  @nodes.get(finish)?.cost.doubts else 0
+}
+
+spec fn Graph.node_of(self, state: State) -> Node? { @nodes.get(try @ids.get(state)) }
+
+// Says that the node has the better of this cost and the one that it had `before`, and that it
+// hasn't forgotten a second path with as few doubts.
+spec fn Node.has_taken_in(self, before: Node?, doubts: Int, corrections: Int) -> Bool {
+  is_only_path = @cost.doubts == doubts and @cost.corrections == corrections and @rival is none
+  known = before else return is_only_path
+  if doubts < known.cost.doubts { return is_only_path }
+  if doubts > known.cost.doubts { return self == known }
+  @cost.doubts == doubts
+    and @cost.corrections == min(corrections, known.cost.corrections)
+    and @rival is not none
+    and @is_tied
+      == (corrections == known.cost.corrections
+        or (known.is_tied and corrections > known.cost.corrections))
+}
