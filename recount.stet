@@ -4,7 +4,7 @@ pub module
 
 import ./correction { are_of_counts, corrected, differs_only_by, without_digits }
 import ./grammar { spells }
-import ./search { Findings, search }
+import ./search { Findings, Graph, search }
 import ./strict
 import ./token
 import ./value
@@ -57,6 +57,30 @@ pub fn repair(text: [u8], budget: Size = default_budget) -> Outcome fails Proble
 
   claim if succeeds { every_reading_is_faithful(text, result) }
 
+  // It says that the budget ran out just when the search did, and the search had spent all of it.
+  claim Graph.expand.calls.size <= budget
+  claim (succeeds and result is :out_of_budget(_)) == (Graph.explore returned false)
+  claim if succeeds and result is :out_of_budget(_) { Graph.expand.calls.size == budget }
+
+  // Any other verdict on a damaged text is that of a finished search.
+  claim if succeeds and result is not :valid(_) { Graph.explore called }
+  claim every Graph.explore(graph, _) returned is_complete {
+    not is_complete
+      or if succeeds {
+        is_verdict_on(graph, result)
+      } else {
+        if graph.has_reading() { fails :too_deep } else { fails :unrepairable }
+      }
+  }
+
+  claim if succeeds and result is :tied(one, other) {
+    one.corrections.size == other.corrections.size
+  }
+
+  claim if succeeds and result is :ambiguous(first, other) {
+    first.corrections.size < other.corrections.size
+  }
+
   parsed = parse(text) catch :malformed(_) { return outcome_of(text, search(text, budget)) }
   :valid(Reading { value: parsed, text, corrections: [] })
 }
@@ -88,10 +112,24 @@ spec fn every_reading_is_faithful(text: [u8], outcome: Outcome) -> Bool {
   }
 }
 
+spec fn is_verdict_on(graph: Graph, outcome: Outcome) -> Bool {
+  graph.has_reading() and match outcome {
+    :repaired(_) => graph.doubts() == 0 and not graph.has_rival() and not graph.has_tie()
+    :ambiguous(_, _) => graph.doubts() == 0 and graph.has_rival() and not graph.has_tie()
+    :doubtful(_) => graph.doubts() > 0 and not graph.has_tie()
+    :tied(_, _) => graph.has_tie()
+    :valid(_) | :out_of_budget(_) => false
+  }
+}
+
 fn outcome_of(text: [u8], findings: Findings) -> Outcome fails Problem {
   claim if succeeds { (result is :out_of_budget(_)) == not findings.is_complete }
   claim if succeeds and result is :repaired(_) | :doubtful(_) { findings.rival is none }
   claim if succeeds and result is :repaired(_) { findings.doubts == 0 }
+  claim if fails { findings.is_complete }
+  claim if fails {
+    if findings.best is none { fails :unrepairable } else { fails :too_deep }
+  }
 
   if not findings.is_complete { return :out_of_budget(best_so_far(text, findings)) }
   corrections = findings.best else fail :unrepairable
@@ -112,6 +150,7 @@ fn best_so_far(text: [u8], findings: Findings) -> Reading? {
 // The search only proposes corrections. The value comes from parsing the corrected text strictly.
 fn reading_of(text: [u8], corrections: [Correction]) -> Reading fails Problem {
   claim if succeeds { is_faithful(text, result) }
+  claim if succeeds { result.corrections == corrections } else { fails :too_deep }
 
   repaired = corrected(text, corrections)
   parsed = parse(repaired) catch :malformed(_) { panic("the search's corrections left it invalid") }

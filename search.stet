@@ -24,6 +24,17 @@ pub data Findings {
   is_complete: Bool,
 }
 
+pub spec fn Findings.are_of(self, graph: Graph) -> Bool {
+  (@best is not none) == graph.has_reading()
+    and @doubts == graph.doubts()
+    and (@rival is not none) == (graph.has_tie() or (graph.has_rival() and graph.doubts() == 0))
+    and if @rival is some(rival) {
+      @best is some(best)
+        and best.size <= rival.size
+        and (best.size == rival.size) == graph.has_tie()
+    }
+}
+
 // Expands at most `budget` states.
 pub fn search(text: [u8], budget: Size) -> Findings {
   if is_cut_short(text) { return no_reading(true) }
@@ -104,7 +115,7 @@ data Turn { doubts: Size, at: Size, id: NodeId }
 
 fn comes_first(a: Turn, b: Turn) -> Bool { (a.doubts, a.at) < (b.doubts, b.at) }
 
-type Graph {
+pub type Graph {
   text: [u8],
   outline: Outline,
   nodes: List<Node>,
@@ -114,6 +125,7 @@ type Graph {
 }
   claim @outline.is_of(@text)
   claim every state, id in @ids { id < @nodes.size and @nodes[id].state == state }
+  claim every id, node in @nodes { @ids.get(node.state) == id }
   claim every node in @nodes {
     @has_opener_of(node.state) and node.short_lists == @short_lists_in(node.state)
   }
@@ -152,9 +164,13 @@ fn Graph.finish(self) -> State { State { at: @text.size, expecting: :end, opener
 // Returns false if the budget ran out while a better reading or a rival could still be found.
 fn Graph.explore(edit self, budget: Size) -> Bool {
   claim Graph.expand.calls.size <= budget
+  claim result or Graph.expand.calls.size == budget
+  claim if result { @is_explored() }
 
   var steps = 0
   while @turns.pop(comes_first) is some(turn) {
+    invariant Graph.expand.calls.size == steps
+
     // The node was reached with fewer doubts after this turn was queued, and has had its turn.
     if turn.doubts != @nodes[turn.id].least_doubts() { continue }
     if @nodes[turn.id].state == @finish() { break }
@@ -393,14 +409,7 @@ fn add_if_stale(edit corrections: List<Correction>, count: Count, actual: Size, 
 }
 
 fn Graph.findings(self, is_complete: Bool) -> Findings {
-  claim result.is_complete == is_complete and result.doubts == @doubts()
-  claim (result.best is none) == (@finish_id() is none)
-  claim (result.rival is not none) == (@has_tie() or (@has_rival() and @doubts() == 0))
-  claim if result.rival is some(rival) {
-    result.best is some(best)
-      and best.size <= rival.size
-      and (best.size == rival.size) == @has_tie()
-  }
+  claim result.is_complete == is_complete and result.are_of(self)
 
   finish = @ids.get(@finish()) else return no_reading(is_complete)
   best = @path_to(finish, none)

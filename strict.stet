@@ -26,6 +26,7 @@ Problem is Shown {
 // Whitespace may follow the value, as it does in a file that ends with a newline.
 pub fn parse(text: [u8]) -> Value fails Problem {
   claim if succeeds { spells(text, result) }
+  claim never fails Problem.unrepairable
 
   // Nothing that's well written is called malformed.
   claim every value: Value {
@@ -60,6 +61,7 @@ fn Parser.value(edit self, opening: Token) -> Value {
   max_depth depth_limit
   proved require opening.is_read_from(@text) and @at == opening.end
   claim @text == old @text
+  claim never fails Problem.unrepairable
   claim if succeeds { after_value(@text, opening.start, result) == @at }
   claim every value: Value {
     if after_value(@text, opening.start, value) is some(end) {
@@ -98,6 +100,7 @@ fn Parser.class_name(self, class: ClassName) -> List<u8> {
 fn Parser.entries(edit self, size: Count) -> List<Entry> {
   proved require size.stated >= 0
   claim @text == old @text
+  claim never fails Problem.unrepairable
   claim if succeeds {
     result.size == size.stated and after_list(@text, old @at, result) == @at
   }

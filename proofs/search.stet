@@ -127,19 +127,29 @@ spec fn Graph.corrections_to(self, last: NodeId, fork: NodeId?) -> Int {
 
 spec fn Graph.finish_id(self) -> NodeId? { @ids.get(@finish()) }
 
+pub spec fn Graph.has_reading(self) -> Bool { @finish_id() is not none }
+
+// Says that no state is still waiting whose turn comes before that of the end of the text.
+spec fn Graph.is_explored(self) -> Bool {
+  finish = @node_of(@finish()) else return @turns.items().size == 0
+  every turn in @turns.items() {
+    not is_before(turn.doubts, turn.at, finish.total_doubts(), finish.state.at)
+  }
+}
+
 // Says whether two paths with as few doubts and corrections meet on the best one.
-spec fn Graph.has_tie(self) -> Bool {
+pub spec fn Graph.has_tie(self) -> Bool {
   finish = @finish_id() else return false
   any id in 0..@nodes.size { @passes(finish, id) and @nodes[id].is_tied }
 }
 
 // Says whether two paths with as few doubts meet on the best one.
-spec fn Graph.has_rival(self) -> Bool {
+pub spec fn Graph.has_rival(self) -> Bool {
   finish = @finish_id() else return false
   any id in 0..@nodes.size { @passes(finish, id) and @nodes[id].rival is not none }
 }
 
-spec fn Graph.doubts(self) -> Int {
+pub spec fn Graph.doubts(self) -> Int {
   finish = @finish_id() else return 0
   @nodes.get(finish)?.cost.doubts else 0
 }
