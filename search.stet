@@ -139,7 +139,7 @@ pub type Graph {
   }
 
   // So a state's paths are all known by its turn, and none that's found later can change it.
-  claim every method except [explore] { @builds_on(old self) }
+  claim every method except [explore, take_turn] { @builds_on(old self) }
 
 fn Graph.new(text: [u8]) -> Graph {
   trimmed = text.trim_end()
@@ -166,21 +166,34 @@ fn Graph.explore(edit self, budget: Size) -> Bool {
   claim Graph.expand.calls.size <= budget
   claim result or Graph.expand.calls.size == budget
   claim if result { @is_explored() }
+  claim identical(explored(old self, budget), if result { some(self) } else { none })
 
   var steps = 0
-  while @turns.pop(comes_first) is some(turn) {
-    invariant Graph.expand.calls.size == steps
+  while @take_turn() is some(id) {
+    invariant Graph.expand.calls.size == steps and steps <= budget
+    invariant identical(explored(self, budget - steps), explored(old self, budget))
 
-    // The node was reached with fewer doubts after this turn was queued, and has had its turn.
-    if turn.doubts != @nodes[turn.id].least_doubts() { continue }
-    if @nodes[turn.id].state == @finish() { break }
     if steps == budget { return false }
     steps += 1
-    @now = proof_only(turn)
-    @expand(turn.id)
+    @expand(id)
   }
 
   true
+}
+
+// Returns the node to expand next, or none if the search is over.
+fn Graph.take_turn(edit self) -> NodeId? {
+  claim if result is some(id) { @is_turn_of(id) } else { @is_explored() }
+
+  while @turns.pop(comes_first) is some(turn) {
+    // The node was reached with fewer doubts after this turn was queued, and has had its turn.
+    if turn.doubts != @nodes[turn.id].least_doubts() { continue }
+    if @nodes[turn.id].state == @finish() { break }
+    @now = proof_only(turn)
+    return turn.id
+  }
+
+  none
 }
 
 // Records a path to a state, as its cheapest or as a rival, unless one with fewer doubts is known.

@@ -170,3 +170,40 @@ spec fn Node.has_taken_in(self, before: Node?, doubts: Int, corrections: Int) ->
       == (corrections == known.cost.corrections
         or (known.is_tied and corrections > known.cost.corrections))
 }
+
+// Returns the graph after its next step, and whether the search was over before that.
+fn stepped(graph: Graph) -> (Graph, Bool)? {
+  var next = copy graph
+  id = next.take_turn() else return (next, true)
+  next.expand(id)
+  (next, false)
+}
+
+// The graph when the search is over, if that takes no more than `budget` steps.
+spec fn explored(graph: Graph, budget: Int) -> Graph? {
+  decreases budget
+
+  (next, is_over) = try stepped(graph)
+  if is_over { next } else if budget <= 0 { none } else { explored(next, budget - 1) }
+}
+
+proof fn more_steps_explore_the_same(graph: Graph, small: Int, large: Int) {
+  require small <= large
+  decreases small
+  claim explored(graph, small) is none or identical(explored(graph, large), explored(graph, small))
+
+  if small > 0 and stepped(graph) is some((next, _)) {
+    more_steps_explore_the_same(next, small - 1, large - 1)
+  }
+}
+
+pub proof fn more_steps_find_the_same(text: [u8], small: Size, large: Size) {
+  require small <= large
+  claim if search(text, small) returns found
+      and found.is_complete
+      and search(text, large) returns again {
+    again == found
+  }
+
+  if Graph(text) returns graph { more_steps_explore_the_same(graph, small, large) }
+}
