@@ -1,6 +1,6 @@
 // Writes corrected counts into a text. Nothing else in the package makes a repaired text.
 
-import ./token { CountKind }
+import ./token { CountKind, is_place_of }
 
 // The input has the digits of `stated` at start..end, where it should have those of `actual`.
 // `nesting` is how many serialized strings the count is inside.
@@ -30,6 +30,11 @@ fn Correction.is_of_a_count(self, text: [u8]) -> Bool {
 pub fn are_of_counts(text: [u8], corrections: [Correction]) -> Bool {
   corrections.all(correction => correction.is_of_a_count(text))
     and every i in 1..corrections.size { corrections[i - 1].end <= corrections[i].start }
+}
+
+// Says that each correction is inside an opening, such as `s:5:"`, that has a count of its kind.
+pub spec fn are_in_openings(text: [u8], corrections: [Correction]) -> Bool {
+  every each in corrections { is_place_of(each.kind, text, each.start, each.end) }
 }
 
 spec fn end_of_last(corrections: [Correction]) -> Int { corrections.last()?.end else 0 }

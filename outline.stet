@@ -11,7 +11,7 @@ pub type Outline { tokens: List<Token>, quotes: List<Int>, braces: List<Int> }
   }
 
 pub spec fn Outline.is_of(self, text: [u8]) -> Bool {
-  every token in @tokens { token.end <= text.size }
+  every token in @tokens { token.end <= text.size and token.shape.is_well_formed(text) }
 }
 
 pub spec fn Outline.tokens_from(self, at: Int) -> Int { @tokens.count(each => each.start >= at) }
@@ -24,6 +24,7 @@ pub fn Outline.new(text: [u8]) -> Outline {
   var tokens = List<Token>(), at = 0
   while at < text.size {
     invariant every token in tokens { token.start < token.end <= min(at, text.size) }
+    invariant every token in tokens { token.shape.is_well_formed(text) }
     invariant every j in 0..tokens.size {
       every i in 0..j { tokens[i].start < tokens[j].start }
     }

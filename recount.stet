@@ -2,7 +2,7 @@
 
 pub module
 
-import ./correction { are_of_counts, corrected, differs_only_by, without_digits }
+import ./correction { are_in_openings, are_of_counts, corrected, differs_only_by, without_digits }
 import ./grammar { spells }
 import ./search { Findings, Graph, search }
 import ./strict
@@ -96,6 +96,7 @@ spec fn parses_to(text: [u8], expected: Value) -> Bool {
 
 spec fn is_faithful(text: [u8], reading: Reading) -> Bool {
   are_of_counts(text, reading.corrections)
+    and are_in_openings(text, reading.corrections)
     and differs_only_by(text, reading.text, reading.corrections)
     and without_digits(reading.text) == without_digits(text)
     and parses_to(reading.text, reading.value)
@@ -123,6 +124,7 @@ spec fn is_verdict_on(graph: Graph, outcome: Outcome) -> Bool {
 }
 
 fn outcome_of(text: [u8], findings: Findings) -> Outcome fails Problem {
+  proved require findings.are_in_openings_of(text)
   claim if succeeds { (result is :out_of_budget(_)) == not findings.is_complete }
   claim if succeeds and result is :repaired(_) | :doubtful(_) { findings.rival is none }
   claim if succeeds and result is :repaired(_) { findings.doubts == 0 }
@@ -144,11 +146,14 @@ fn outcome_of(text: [u8], findings: Findings) -> Outcome fails Problem {
 
 // One that's too deep is left out, and isn't a failure, since more steps might find a better one.
 fn best_so_far(text: [u8], findings: Findings) -> Reading? {
+  proved require findings.are_in_openings_of(text)
+
   reading_of(text, try findings.best) catch _ { return none }
 }
 
 // The search only proposes corrections. The value comes from parsing the corrected text strictly.
 fn reading_of(text: [u8], corrections: [Correction]) -> Reading fails Problem {
+  proved require are_in_openings(text, corrections)
   claim if succeeds { is_faithful(text, result) }
   claim if succeeds { result.corrections == corrections } else { fails :too_deep }
 

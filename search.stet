@@ -10,7 +10,7 @@
 
 part proofs/search
 
-import ./correction { Correction }
+import ./correction { Correction, are_in_openings }
 import ./outline { Outline }
 import ./token { Count, Token, closer, token_at }
 
@@ -35,8 +35,14 @@ pub spec fn Findings.are_of(self, graph: Graph) -> Bool {
     }
 }
 
+pub spec fn Findings.are_in_openings_of(self, text: [u8]) -> Bool {
+  are_in_openings(text, @best else []) and are_in_openings(text, @rival else [])
+}
+
 // Expands at most `budget` states.
 pub fn search(text: [u8], budget: Size) -> Findings {
+  claim result.are_in_openings_of(text)
+
   if is_cut_short(text) { return no_reading(true) }
   var graph = Graph(text)
   is_complete = graph.explore(budget)
@@ -402,6 +408,7 @@ fn count_of(opening: Token) -> Count { opening.count() else panic("an opening ha
 // Returns the corrections to the opening of the list or string that was closed.
 fn Graph.corrections_at(self, closing: Closing) -> List<Correction> {
   claim result.size == @corrections_in(Step { from: 0, closing })
+  claim are_in_openings(@text, result)
 
   opening = @opening(closing.opener)
   nesting = @nodes[closing.opener].state.nesting
@@ -423,6 +430,7 @@ fn add_if_stale(edit corrections: List<Correction>, count: Count, actual: Size, 
 
 fn Graph.findings(self, is_complete: Bool) -> Findings {
   claim result.is_complete == is_complete and result.are_of(self)
+  claim result.are_in_openings_of(@text)
 
   finish = @ids.get(@finish()) else return no_reading(is_complete)
   best = @path_to(finish, none)
@@ -473,10 +481,12 @@ fn Graph.path_to(self, finish: NodeId, fork: NodeId?) -> List<Step> {
 
 fn Graph.corrections_on(self, path: [Step]) -> List<Correction> {
   claim result.size == path.sum(step => @corrections_in(step))
+  claim are_in_openings(@text, result)
 
   var corrections = List<Correction>()
   for done, step in path {
     invariant corrections.size == path[..done].sum(each => @corrections_in(each))
+    invariant are_in_openings(@text, corrections)
 
     if step.closing is some(closing) { corrections.append(@corrections_at(closing)) }
   }

@@ -161,15 +161,32 @@ spec fn Shape.announces(self, text: [u8], value: Value) -> Bool {
   }
 }
 
-spec fn Shape.is_well_formed(self, text: [u8]) -> Bool {
+// Says that text[start..end] stands where the format has a count of this kind.
+pub spec fn is_place_of(kind: CountKind, text: [u8], start: Int, end: Int) -> Bool {
+  if not 2 <= start < end <= text.size - 2 { return false }
+  (before, after) = (text[start - 2], text[end + 1])
+  text[start - 1] == ':' and text[end] == ':' and match kind {
+    :string_length => before is 's' | 'E' and after == '"'
+    :list_size => before == 'a' and after == '{'
+    :class_name_length => before is 'O' | 'C' and after == '"'
+    :field_count | :payload_length => before == '"' and after == '{'
+  }
+}
+
+spec fn Count.is_a(self, kind: CountKind, text: [u8]) -> Bool {
+  @kind == kind and @stated >= 0 and is_place_of(kind, text, @start, @end)
+}
+
+spec fn ClassName.is_well_formed(self, text: [u8]) -> Bool {
+  @length.is_a(:class_name_length, text) and @start <= @end <= text.size
+}
+
+pub spec fn Shape.is_well_formed(self, text: [u8]) -> Bool {
   match self {
-    :string(length) | :enum_case(length) => length.kind == :string_length and length.stated >= 0
-    :custom(class, length) => class.start <= class.end <= text.size
-      and length.kind == :payload_length
-      and length.stated >= 0
-    :list(size) => size.kind == :list_size and size.stated >= 0
-    :object(class, size) =>
-      class.start <= class.end <= text.size and size.kind == :field_count and size.stated >= 0
-    else => true
+    :string(length) | :enum_case(length) => length.is_a(:string_length, text)
+    :custom(class, length) => class.is_well_formed(text) and length.is_a(:payload_length, text)
+    :list(size) => size.is_a(:list_size, text)
+    :object(class, size) => class.is_well_formed(text) and size.is_a(:field_count, text)
+    :null | :bool(_) | :int(_) | :float(_) | :object_reference(_) | :reference(_) => true
   }
 }
