@@ -37,6 +37,10 @@ pub spec fn are_in_openings(text: [u8], corrections: [Correction]) -> Bool {
   every each in corrections { is_place_of(each.kind, text, each.start, each.end) }
 }
 
+pub spec fn keep_list_sizes(corrections: [Correction]) -> Bool {
+  every each in corrections { each.kind is not :list_size | :field_count }
+}
+
 spec fn end_of_last(corrections: [Correction]) -> Int { corrections.last()?.end else 0 }
 
 // The text up to the end of the last correction, with each count replaced.

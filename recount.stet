@@ -2,7 +2,9 @@
 
 pub module
 
-import ./correction { are_in_openings, are_of_counts, corrected, differs_only_by, without_digits }
+import ./correction {
+  are_in_openings, are_of_counts, corrected, differs_only_by, keep_list_sizes, without_digits,
+}
 import ./grammar { spells }
 import ./search { Findings, Graph, search }
 import ./strict
@@ -73,12 +75,17 @@ pub fn repair(text: [u8], budget: Size = default_budget) -> Outcome fails Proble
       }
   }
 
+  // No entry is lost or gained by a list without a warning.
+  claim if succeeds and result is :repaired(reading) { keep_list_sizes(reading.corrections) }
+
   claim if succeeds and result is :tied(one, other) {
     one.corrections.size == other.corrections.size
   }
 
   claim if succeeds and result is :ambiguous(first, other) {
     first.corrections.size < other.corrections.size
+      and keep_list_sizes(first.corrections)
+      and keep_list_sizes(other.corrections)
   }
 
   parsed = parse(text) catch :malformed(_) { return outcome_of(text, search(text, budget)) }

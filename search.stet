@@ -10,7 +10,7 @@
 
 part proofs/search
 
-import ./correction { Correction, are_in_openings }
+import ./correction { Correction, are_in_openings, keep_list_sizes }
 import ./outline { Outline }
 import ./token { Count, Token, closer, token_at }
 
@@ -27,6 +27,7 @@ pub data Findings {
 pub spec fn Findings.are_of(self, graph: Graph) -> Bool {
   (@best is not none) == graph.has_reading()
     and @doubts == graph.doubts()
+    and (@doubts > 0 or (keep_list_sizes(@best else []) and keep_list_sizes(@rival else [])))
     and (@rival is not none) == (graph.has_tie() or (graph.has_rival() and graph.doubts() == 0))
     and if @rival is some(rival) {
       @best is some(best)
@@ -137,6 +138,7 @@ pub type Graph {
   }
 
   claim every node in @nodes { @accounts_for(node) }
+  claim every node in @nodes { @doubts_every_resize(node) }
 
   // Turns are taken in order, and none is queued behind the latest.
   claim is_heap(@turns.items(), comes_first)
@@ -212,6 +214,8 @@ fn Graph.reach(edit self, state: State, cost_before: Cost, step: Step?) {
   }
 
   proved require @leads_to(step, state.at) and cost_before.corrections == @corrections_by(step)
+  proved require @fits_its_list(state, cost_before.doubts)
+  proved require cost_before.doubts > 0 or @is_sure_of(step)
   claim @ids.get(state) is some(id)
     and @nodes[id].has_taken_in(
       (old self).node_of(state),
@@ -262,6 +266,7 @@ fn Graph.short_lists(self, state: State) -> Size {
 // Takes a step that closes nothing.
 fn Graph.advance(edit self, from: NodeId, state: State, doubts: Size = 0) {
   proved require @moves_on(from, state, doubts)
+  proved require @fits_its_list(state, @nodes[from].cost.doubts + doubts)
 
   cost = @nodes[from].cost
   @reach(state, Cost { ..cost, doubts: cost.doubts + doubts }, Step { from, closing: none })
@@ -270,9 +275,8 @@ fn Graph.advance(edit self, from: NodeId, state: State, doubts: Size = 0) {
 // Takes a step that closes a list or a string, whose closer is at `end`. `growth` is that of the
 // counts inside it.
 fn Graph.close(edit self, from: NodeId, closing: Closing, end: Size, growth: Int = 0) {
-  proved require @is_turn_of(from) and closing.opener < @nodes.size
-  proved require @nodes[closing.opener].state.at <= @nodes[from].state.at <= end
-  proved require @nodes[closing.opener].short_lists == @nodes[from].short_lists
+  proved require @could_close(from, closing.opener) and @nodes[from].state.at <= end
+  proved require @nodes[from].cost.doubts > 0 or @keeps_size(Step { from, closing })
 
   outer = @nodes[closing.opener].state
   cost = @nodes[from].cost
@@ -308,7 +312,7 @@ fn Graph.expand(edit self, id: NodeId) {
 }
 
 fn Graph.read_value(edit self, id: NodeId) {
-  proved require @is_turn_of(id)
+  proved require @is_turn_of(id) and not ends_list(@text, @nodes[id].state)
 
   state = @nodes[id].state
   nesting = state.nesting
@@ -344,9 +348,8 @@ fn Graph.read_value(edit self, id: NodeId) {
 fn Graph.is_list_end(self, at: Size) -> Bool { @text.get(at) == '}' }
 
 fn Graph.close_list(edit self, id: NodeId, entries_left: Int) {
-  proved require @is_turn_of(id)
-    and @nodes[id].state.expecting is :key(_)
-    and @is_list_end(@nodes[id].state.at)
+  proved require @is_turn_of(id) and @is_list_end(@nodes[id].state.at)
+  proved require @nodes[id].state.expecting == :key(entries_left)
 
   state = @nodes[id].state
   opener = @opener_of(id)
@@ -380,9 +383,8 @@ fn Graph.close_or_extend_string(edit self, id: NodeId) {
 // Extends a stale string from `reached` to its first ending at or after `earliest`. The ending that
 // its count names is passed over, since the string isn't stale if it ends there.
 fn Graph.extend_string(edit self, from: NodeId, opener: NodeId, reached: Size, earliest: Size) {
-  proved require @is_turn_of(from) and opener < @nodes.size
-  proved require @nodes[opener].state.at <= @nodes[from].state.at < earliest
-  proved require @nodes[opener].short_lists == @nodes[from].short_lists
+  proved require @could_close(from, opener) and @nodes[from].state.at < earliest
+  proved require @list_size_at(opener) is none
 
   opening = @opening(opener)
   length = count_of(opening)
@@ -409,6 +411,7 @@ fn count_of(opening: Token) -> Count { opening.count() else panic("an opening ha
 fn Graph.corrections_at(self, closing: Closing) -> List<Correction> {
   claim result.size == @corrections_in(Step { from: 0, closing })
   claim are_in_openings(@text, result)
+  claim if @keeps_size(Step { from: 0, closing }) { keep_list_sizes(result) }
 
   opening = @opening(closing.opener)
   nesting = @nodes[closing.opener].state.nesting
@@ -453,6 +456,7 @@ fn Graph.findings(self, is_complete: Bool) -> Findings {
 fn Graph.path_to(self, finish: NodeId, fork: NodeId?) -> List<Step> {
   proved require finish < @nodes.size
   claim result.sum(step => @corrections_in(step)) == @corrections_to(finish, fork)
+  claim if @nodes[finish].cost.doubts == 0 { result.all(step => @keeps_size(step)) }
   claim if fork is none {
     every other: NodeId {
       @passes(finish, other) == (other == finish or result.any(step => step.from == other))
@@ -462,6 +466,10 @@ fn Graph.path_to(self, finish: NodeId, fork: NodeId?) -> List<Step> {
   var steps = List<Step>(), id = finish
   while (if id == fork { @nodes[id].rival } else { @nodes[id].step }) is some(step) {
     invariant id < @nodes.size
+    invariant if @nodes[finish].cost.doubts == 0 {
+      @nodes[id].cost.doubts == 0 and steps.all(each => @keeps_size(each))
+    }
+
     invariant steps.sum(each => @corrections_in(each)) + @corrections_to(id, fork)
       == @corrections_to(finish, fork)
     invariant id == finish or steps.any(each => each.from == id)
@@ -482,11 +490,13 @@ fn Graph.path_to(self, finish: NodeId, fork: NodeId?) -> List<Step> {
 fn Graph.corrections_on(self, path: [Step]) -> List<Correction> {
   claim result.size == path.sum(step => @corrections_in(step))
   claim are_in_openings(@text, result)
+  claim if path.all(step => @keeps_size(step)) { keep_list_sizes(result) }
 
   var corrections = List<Correction>()
   for done, step in path {
     invariant corrections.size == path[..done].sum(each => @corrections_in(each))
     invariant are_in_openings(@text, corrections)
+    invariant if path.all(each => @keeps_size(each)) { keep_list_sizes(corrections) }
 
     if step.closing is some(closing) { corrections.append(@corrections_at(closing)) }
   }

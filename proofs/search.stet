@@ -100,6 +100,68 @@ spec fn Graph.accounts_for(self, node: Node) -> Bool {
       == (node.rival is not none and @corrections_by(node.rival) == node.cost.corrections)
 }
 
+// Says that the step corrects no list's size.
+spec fn Graph.keeps_size(self, step: Step) -> Bool {
+  closing = step.closing else return true
+  @list_size_at(closing.opener) is none or @list_size_at(closing.opener) == closing.actual
+}
+
+// The stated size of the list or the object that opens at this node, if one does.
+spec fn Graph.list_size_at(self, opener: NodeId) -> Int? {
+  node = try @nodes.get(opener)
+  token = try @outline.token_at(node.state.at)
+  if token.shape is :list(size) | :object(_, size) { size.stated } else { none }
+}
+
+// Says that the state expects entries only inside a list, and that with so few doubts, it has lost
+// count of none.
+spec fn Graph.fits_its_list(self, state: State, doubts: Int) -> Bool {
+  (doubts > 0 or match state.expecting {
+    :key(left) => left >= 0
+    :entry_value(left) => left >= 1
+    :only_value | :end | :string_end => true
+  })
+    and if state.opener is some(opener) {
+      opener < @nodes.size
+        and @nodes[opener].is_settled(@now)
+        and not ends_list(@text, @nodes[opener].state)
+        and @nodes[opener].cost.doubts <= doubts
+        and (@list_size_at(opener) is none or state.expecting is :key(_) | :entry_value(_))
+    }
+}
+
+spec fn Graph.is_sure_of(self, step: Step?) -> Bool {
+  last = step else return true
+  @nodes.get(last.from)?.cost.doubts == 0 and @keeps_size(last)
+}
+
+// Says that a path without doubts has corrected no list's size, and won't have to for one that ends
+// at this node.
+spec fn Graph.doubts_every_resize(self, node: Node) -> Bool {
+  @fits_its_list(node.state, node.cost.doubts)
+    and (node.cost.doubts > 0
+      or (@is_sure_of(node.step) and @is_sure_of(node.rival) and is_in_size(@text, node.state)))
+}
+
+spec fn ends_list(text: [u8], state: State) -> Bool {
+  state.expecting is :key(_) and text.get(state.at) == '}'
+}
+
+// Says that it's the turn of `from`, which could close what `opener` opened.
+spec fn Graph.could_close(self, from: NodeId, opener: NodeId) -> Bool {
+  @is_turn_of(from)
+    and opener < @nodes.size
+    and not ends_list(@text, @nodes[opener].state)
+    and @nodes[opener].state.at <= @nodes[from].state.at
+    and @nodes[opener].short_lists == @nodes[from].short_lists
+    and @nodes[opener].cost.doubts <= @nodes[from].cost.doubts
+}
+
+spec fn is_in_size(text: [u8], state: State) -> Bool {
+  :key(left) = state.expecting else return true
+  (left == 0) == (text.get(state.at) == '}')
+}
+
 // Says whether the cheapest path to `last` goes through `id`.
 spec fn Graph.passes(self, last: NodeId, id: NodeId) -> Bool {
   decreases @nodes.get(last)?.state.at else 0
