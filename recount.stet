@@ -2,6 +2,7 @@
 
 pub module
 
+import ./audit { are_read_as_counts }
 import ./correction {
   are_in_openings, are_of_counts, corrected, differs_only_by, keep_list_sizes, without_digits,
 }
@@ -108,6 +109,7 @@ spec fn is_faithful(text: [u8], reading: Reading) -> Bool {
     and without_digits(reading.text) == without_digits(text)
     and parses_to(reading.text, reading.value)
     and spells(reading.text, reading.value)
+    and (reading.corrections.is_empty() or are_read_as_counts(reading.text, reading.corrections))
 }
 
 spec fn every_reading_is_faithful(text: [u8], outcome: Outcome) -> Bool {
@@ -165,6 +167,10 @@ fn reading_of(text: [u8], corrections: [Correction]) -> Reading fails Problem {
   claim if succeeds { result.corrections == corrections } else { fails :too_deep }
 
   repaired = corrected(text, corrections)
+  if not are_read_as_counts(repaired, corrections) {
+    panic("the search corrected what isn't a count")
+  }
+
   parsed = parse(repaired) catch :malformed(_) { panic("the search's corrections left it invalid") }
   Reading { value: parsed, text: repaired, corrections }
 }
