@@ -79,6 +79,10 @@ pub fn repair(text: [u8], budget: Size = default_budget) -> Outcome fails Proble
   // No entry is lost or gained by a list without a warning.
   claim if succeeds and result is :repaired(reading) { keep_list_sizes(reading.corrections) }
 
+  claim if succeeds and result is :tied(one, other) | :ambiguous(one, other) {
+    one.text != other.text
+  }
+
   claim if succeeds and result is :tied(one, other) {
     one.corrections.size == other.corrections.size
   }
@@ -147,6 +151,7 @@ fn outcome_of(text: [u8], findings: Findings) -> Outcome fails Problem {
   best = reading_of(text, corrections)
   if findings.rival is some(rival) {
     other = reading_of(text, rival)
+    if other.text == best.text { panic("the search found the same reading twice") }
     return if rival.size == corrections.size { :tied(best, other) } else { :ambiguous(best, other) }
   }
 
