@@ -25,6 +25,8 @@ Problem is Shown {
 
 // Whitespace may follow the value, as it does in a file that ends with a newline.
 pub fn parse(text: [u8]) -> Value fails Problem {
+  claim never panics except ["deep recursion"]
+  claim terminates
   claim if succeeds { spells(text, result) }
   claim never fails Problem.unrepairable
 
@@ -40,6 +42,7 @@ pub fn parse(text: [u8]) -> Value fails Problem {
 }
 
 type Parser { text: [u8], at: Size }
+  claim @at <= @text.size
 
 fn Parser.token(edit self) -> Token {
   claim @text == old @text
@@ -86,6 +89,9 @@ fn Parser.value(edit self, opening: Token) -> Value {
 }
 
 fn Parser.bytes(edit self, length: Count) -> List<u8> {
+  proved require length.stated >= 0
+  claim never panics
+
   start = @at
   end = length.stated_end(@text, start) else fail Problem.malformed(length.start)
   @at = end + closer(length.kind).size
@@ -93,6 +99,9 @@ fn Parser.bytes(edit self, length: Count) -> List<u8> {
 }
 
 fn Parser.class_name(self, class: ClassName) -> List<u8> {
+  proved require class.start <= class.end <= @text.size
+  claim never panics
+
   if class.length.stated != class.end - class.start { fail Problem.malformed(class.length.start) }
   @text[class.start..class.end]
 }

@@ -60,6 +60,7 @@ pub fn token_at(text: [u8], start: Size) -> Token? {
     every value: Value { after_opening(text, start, value) is none }
   }
 
+  if start > text.size { return none }
   var cursor = Cursor { text, at: start }
   shape = try cursor.shape()
   Token { start, end: cursor.at, shape }
@@ -69,6 +70,7 @@ const digits = ascii_set("0123456789")
 const number_bytes = ascii_set("0123456789+-.eEINFA")
 
 type Cursor { text: [u8], at: Size }
+  claim @at <= @text.size
 
 fn Cursor.shape(edit self) -> Shape? {
   letter = try @text.get(@at)
