@@ -49,6 +49,10 @@ test "nor does one inside a string that isn't exactly one valid value" {
   expect not passes("s:{content.size}:\"{content}\";", [(13, :string_length, 2, 1)])
 }
 
+test "nor does one in a nested value that ends before its string does" {
+  expect not passes(`a:2:{i:0;s:21:"s:1:"ab";";i:1;s:1:"x";}`, [(17, :string_length, 2, 1)])
+}
+
 test "nor does one that gives the wrong kind or nesting" {
   expect passes(`s:1:"ab";`, [(2, :string_length, 2, 0)])
   expect not passes(`s:1:"ab";`, [(2, :payload_length, 2, 0)])

@@ -201,3 +201,10 @@ test "a budget that runs out is reported, even if the best reading so far is too
   expect summary(text, enough)[0] == "doubtful"
   for budget in enough - 10..enough { expect summary(text, budget)[0] == "out_of_budget" }
 }
+
+test "strings may nest far deeper than lists" {
+  depth = 20_000
+  text = `a:2:{i:0;s:0:"`.repeat(depth) + "x" + `";i:1;N;}`.repeat(depth)
+  expect repair(text) is :repaired(reading)
+    and reading.corrections.map(each => each.nesting) == List.filled_by(depth, level => level)
+}

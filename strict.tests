@@ -34,6 +34,8 @@ test "a key is looked up, and the last of a repeated key counts" {
   expect list.get("other") is none and parse("N;").get("k") is none
 }
 
+expect parse(`O:1:"A":1:{s:1:"k";i:1;}`).get("k") == some(:int(1))
+
 test "only whitespace may follow the value" {
   expect parse("i:1;\r\n") == :int(1)
   expect parse("i:1;N;") fails :malformed(4)
