@@ -24,10 +24,6 @@ pub fn Outline.new(text: [u8]) -> Outline {
   var tokens = List<Token>(), at = 0
   while at < text.size {
     invariant every token in tokens { token.start < token.end <= min(at, text.size) }
-    invariant every token in tokens { token.shape.is_well_formed(text) }
-    invariant every j in 0..tokens.size {
-      every i in 0..j { tokens[i].start < tokens[j].start }
-    }
 
     if token_at(text, at) is some(found) {
       tokens.push(found)

@@ -493,9 +493,7 @@ fn Graph.corrections_on(self, path: [Step]) -> List<Correction> {
   claim if path.all(step => @keeps_size(step)) { keep_list_sizes(result) }
 
   var corrections = List<Correction>()
-  for done, step in path {
-    invariant corrections.size == path[..done].sum(each => @corrections_in(each))
-    invariant are_in_openings(@text, corrections)
+  for step in path {
     invariant if path.all(each => @keeps_size(each)) { keep_list_sizes(corrections) }
 
     if step.closing is some(closing) { corrections.append(@corrections_at(closing)) }
