@@ -126,6 +126,7 @@ spec fn every_reading_is_faithful(text: [u8], outcome: Outcome) -> Bool {
   }
 }
 
+// Says that this is the outcome for what a finished search has found.
 spec fn is_verdict_on(graph: Graph, outcome: Outcome) -> Bool {
   graph.has_reading() and match outcome {
     :repaired(_) => graph.doubts() == 0 and not graph.has_rival() and not graph.has_tie()

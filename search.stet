@@ -24,6 +24,7 @@ pub data Findings {
   is_complete: Bool,
 }
 
+// Says that the findings report the best path through this graph, and any rival that matters.
 pub spec fn Findings.are_of(self, graph: Graph) -> Bool {
   (@best is not none) == graph.has_reading()
     and @doubts == graph.doubts()
@@ -122,6 +123,8 @@ data Turn { doubts: Size, at: Size, id: NodeId }
 
 fn comes_first(a: Turn, b: Turn) -> Bool { (a.doubts, a.at) < (b.doubts, b.at) }
 
+// It's public only so that `repair` can make claims about it, whose terms are in
+// proofs/search.stet.
 pub type Graph {
   text: [u8],
   outline: Outline,

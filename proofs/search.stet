@@ -252,7 +252,9 @@ spec fn explored(graph: Graph, budget: Int) -> Graph? {
 proof fn more_steps_explore_the_same(graph: Graph, small: Int, large: Int) {
   require small <= large
   decreases small
-  claim explored(graph, small) is none or identical(explored(graph, large), explored(graph, small))
+  claim if explored(graph, small) returns some(done) {
+    identical(explored(graph, large), some(done))
+  }
 
   if small > 0 and stepped(graph) is some((next, _)) {
     more_steps_explore_the_same(next, small - 1, large - 1)
