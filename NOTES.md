@@ -2,6 +2,7 @@
 
 ## Open questions
 - **What if the second reading without doubts nests more than 4,096 deep?** It can't be returned, and calling the first one repaired would break rule 7. So `repair` fails with `:too_deep`, as it does when one of two tied readings is too deep.
+- **What if a stale count leads the strict parser into a string that holds 4,096 openings of lists?** `repair` fails with `:too_deep` and doesn't search, though the text that was meant may be shallow. Searching would find it, but a text that really is too deep could then get `:out_of_budget`.
 
 ## Rules that must always hold
 1. Valid text comes back unchanged, whatever the budget.
@@ -20,4 +21,5 @@
 - A value is hidden if it's spelled out where one could start: at the start of the string, or straight after `";`, `}` or another value's opening. What a nested serialized string holds is read, and so isn't hidden.
 - Whitespace may follow the value, and is kept. Nothing else may, and nothing may come before it.
 - A count may have leading zeros. An integer or a count that doesn't fit in 64 signed bits isn't read, and nor is PHP's obsolete `S:` string.
+- A float that's too large for 64 bits, such as `d:1e999;`, isn't read, and nor is a count with a sign. `INF` and `NAN` may have a sign.
 - A class name isn't empty, and holds no `"`, `;` or `}`.

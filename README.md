@@ -31,7 +31,7 @@ fn main() {
 | `:tied(one, other)` | At least these two readings are best, with equal doubts and equally few corrections. |
 | `:out_of_budget(reading?)` | The search ran out of steps before it could tell which of those it is. It gives the best reading so far, unless that's too deep, but there seldom is one. |
 
-It fails with `:unrepairable` if no change of counts would help, or `:too_deep` if a reading that it would return is past PHP's 4,096 levels. `parse(text)` is the strict parser alone. Both take bytes in any encoding. Objects and references come back as plain data, which value.stet describes, and correction.stet describes a correction. NOTES.md says how readings are ranked.
+It fails with `:unrepairable` if no change of counts would help, or `:too_deep` if the text as it stands, or a finished search's reading, is past PHP's 4,096 levels. `parse(text)` is the strict parser alone. Both take bytes in any encoding. Objects and references come back as plain data, which value.stet describes, and correction.stet describes a correction. NOTES.md says how readings are ranked.
 
 **Two limits** can give you the wrong text with no warning:
 - A damaged text that happens to parse strictly is called valid. A stale count may land on a later string's ending, or the damage may lie inside a string whose own count is right. Such a string is left alone even when the rest of the text is repaired.
@@ -45,16 +45,25 @@ It fails with `:unrepairable` if no change of counts would help, or `:too_deep` 
     printf 's:12:"s:5:"goodbye";";' | tmp/demo    # s:14:"s:7:"goodbye";";
 
 ## How sure it is
-**Proved**
-- Text comes back as `:valid` exactly when the strict parser accepts it, and is then unchanged.
+**Proved**, for every text and budget. These are about calls that return: `repair` isn't proved never to panic, or to end.
+- `parse` returns only a value that the text spells, by the grammar in grammar.stet, and calls no text that spells one malformed. It always ends, and can only panic by running out of stack or memory. It may fail with `:too_deep`, and when it does so is only tested.
+- Text comes back as `:valid` exactly when `parse` accepts it, and is then unchanged.
 - Every reading's text is the input with the listed corrections made, and nothing else. No byte that isn't a digit is ever added, lost or changed.
-- Every reading's value is what the strict parser makes of its text.
-- The search takes no more steps than its budget. If it says that it ran out, that it found a second reading or that it has doubts, its answer isn't turned into `:repaired`.
+- Each correction stands where a count of its kind does, as between `s:` and `:"`. So the 30 of `12:30:45` is never touched. Telling that from content that looks the same is checked on every call.
+- A `:repaired` or `:ambiguous` reading changes no list's or object's size.
+- Every reading's value is what `parse` makes of its text.
+- The search takes no more steps than its budget. The answer is `:out_of_budget` exactly when the search has spent them all and isn't over. Any other answer, or failure, is the same with every larger budget.
+- The two readings of `:tied` have equally many corrections, and the first of `:ambiguous` has fewer than the other.
+- The answer follows from what the search found, unless it fails with `:too_deep`. It's `:tied` if two readings with equal doubts and corrections meet on the way to the best one. Otherwise it's `:doubtful` if the best has doubts, `:ambiguous` if a second without doubts meets it, and `:repaired` if none does. Where readings meet, the search keeps the best, and remembers that there was another with as few doubts. That it tries every reading, and counts their doubts rightly, is only tested.
 
-**Checked on every call:** each correction replaces a whole number between colons, and the corrected text parses. The package panics otherwise.
+**Checked on every call.** The package panics if one of these is false.
+- Each correction replaces a whole number by a different one, and they're in the order of the text.
+- The corrected text parses.
+- Each correction is of a count that's read when the corrected text is, and gives its kind and nesting. A string's content changes only if it's then exactly one valid value. That check, in audit.stet, is itself only tested.
+- The two readings of `:tied` or `:ambiguous` have different texts.
 
 **Only tested**
-- The strict parser, on examples written by hand. It hasn't been compared with PHP itself.
-- That the search corrects real counts and not numbers in the content, picks the fewest corrections, and notices every tie, every doubt and every second reading without doubts. It's compared with a model that lists every reading, on 20,000 small and misleading texts and some 50,000 small replacements.
-- That it notices when its budget is too small.
+- That the grammar is PHP's format, on examples written by hand and on generated values that are written and read back. It hasn't been compared with PHP itself. Numbers are read by Stet's own functions, in both the parser and the grammar.
+- That the search misses no reading and counts doubts as NOTES.md says. So it's only tested that the best reading wins, that every tie and every second reading without doubts is noticed, and that `:unrepairable` is right, as it's given without a search for text that was cut short. It's compared with a model that knows every token and lists every reading, on 40,000 small and misleading texts, some 50,000 small replacements, and some 45,000 edits of one byte. On 4,000 of those texts, and on crowded settings that get a warning, every budget is tried until one is enough.
 - That a repair gives what a careful search and replace would have written, with no entries merged or split, on 5,000 generated settings and a few large ones. On some 40,000 replacements in settings that are crowded so as to mislead it, a different text is never called repaired.
+- The limit of 4,096 levels, `Value.get` and the demo, and that the default budget repairs 5 MB. Time and memory were measured by hand.

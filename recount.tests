@@ -208,3 +208,16 @@ test "strings may nest far deeper than lists" {
   expect repair(text) is :repaired(reading)
     and reading.corrections.map(each => each.nesting) == List.filled_by(depth, level => level)
 }
+
+test "text that's too deep as it stands is refused, even if a stale count made it so" {
+  depth = each(2, 4096)
+  value = `x";` + "a:1:\{i:0;".repeat(depth)
+  key = "k\";s:{value.size}:\"x"
+  text = "a:1:\{s:{key.size}:\"k\";s:{value.size}:\"{value}\";}"
+  if depth == 2 { expect repair(text) is :repaired(_) } else { expect repair(text) fails :too_deep }
+}
+
+test "a float that's too large and a count with a sign aren't read, but NAN may have a sign" {
+  expect repair(each("d:1e999;", `s:+1:"a";`)) fails :unrepairable
+  expect repair("d:-NAN;") is :valid(_)
+}
