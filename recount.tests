@@ -115,6 +115,15 @@ test "a stale string that only begins like serialized text is kept as it is" {
   expect summary(`s:1:"a:2:{i:0;s:9:"cut sh";`) == ["doubtful", `s:20:"a:2:{i:0;s:9:"cut sh";`]
 }
 
+test "a stale count that's left unread after other content gets a warning" {
+  // These are an ArrayObject and a PHP session, after www. was taken out of an address.
+  payload = `x:i:0;a:1:{i:0;s:23:"https://example.org";};m:a:0:{}`
+  expect summary(`C:11:"ArrayObject":56:{` + payload + "}")
+    == ["doubtful", `C:11:"ArrayObject":52:{` + payload + "}"]
+  expect summary(`s:35:"url|s:23:"https://example.org";";`)
+    == ["doubtful", `s:31:"url|s:23:"https://example.org";";`]
+}
+
 test "a list's size is corrected, but doubtfully, since replacing text doesn't change it" {
   expect summary(`a:3:{i:0;s:1:"ab";}`) == ["doubtful", `a:1:{i:0;s:2:"ab";}`]
   expect summary(`a:0:{i:0;N;i:1;N;}`) == ["doubtful", `a:2:{i:0;N;i:1;N;}`]
