@@ -3,7 +3,7 @@
 
 import random { Rng }
 import recount
-import ./settings { Setting, crowded_setting, written }
+import ./settings { Holder, Setting, crowded_setting, written }
 
 const keys: List<Text> = ["id", "url", "title", "@", "widget_text", ""]
 
@@ -70,6 +70,28 @@ test "a different text is never called repaired, whatever the change of length" 
   }
 
   expect warnings >= 20
+}
+
+// These are how an ArrayObject, a linked list and a session are written, and then any one byte.
+fn surroundings() -> List<(Text, Text)> {
+  known: List<(Text, Text)> = [("x:i:0;", ";m:a:0:\{}"), ("i:0;:", ""), ("url|", "")]
+  bytes = List.filled_by(128, byte => "{Char(u8(byte))}")
+  known + bytes.map(byte => (byte, "")) + bytes.map(byte => ("", byte))
+}
+
+test "no count is left stale in what's called repaired, whatever stands around it" {
+  var rng = random.new(4)
+  for (before, after) in surroundings() {
+    for _ in 0..50 {
+      holder = Holder.all[rng.below(Holder.all.size)]
+      embedded = Setting.embedded(holder, before, some_setting(edit rng, 2), after)
+      setting = if rng.below(2) == 0 { embedded } else { :serialized(:group([("@", embedded)])) }
+      (old_name, new_name) = ("Q".repeat(1 + rng.below(30)), "z".repeat(rng.below(30)))
+      if recount.repair(written(setting, old_name, new_name)) is :repaired(reading) {
+        expect reading.text.utf8_lossy() == written(setting, new_name, new_name)
+      }
+    }
+  }
 }
 
 test "thousands of stale counts are recovered within the default budget" {

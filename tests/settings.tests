@@ -3,7 +3,17 @@
 import random { Rng }
 
 // Strings hold an @ wherever the site's name goes.
-pub type Setting = text(Text) | number(Int) | group(List<(Text, Setting)>) | serialized(Setting)
+pub type Setting =
+  | text(Text)
+  | number(Int)
+  | group(List<(Text, Setting)>)
+  | serialized(Setting)
+  | embedded(Holder, Text, Setting, Text)  // It's serialized between two pieces of other content.
+
+pub table Holder | opening: Str | opener: Str | closer: Str {
+  string         | "s"          | `"`         | `";`
+  payload        | `C:4:"Site"` | `{`         | "}"
+}
 
 // The counts are those for `counted_name`, and the content has `name`.
 pub fn written(setting: Setting, counted_name: Str, name: Str) -> Text {
@@ -13,6 +23,11 @@ pub fn written(setting: Setting, counted_name: Str, name: Str) -> Text {
     :serialized(inner) => {
       length = written(inner, counted_name, counted_name).size
       "s:{length}:\"{written(inner, counted_name, name)}\";"
+    }
+    :embedded(holder, before, inner, after) => {
+      length = before.size + written(inner, counted_name, counted_name).size + after.size
+      content = before + written(inner, counted_name, name) + after
+      "{holder.opening}:{length}:{holder.opener}{content}{holder.closer}"
     }
     :group(entries) => {
       var output = "a:{entries.size}:\{"
