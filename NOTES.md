@@ -19,6 +19,7 @@
 - A text is valid even if a serialized string inside it is damaged. In a damaged text too, a string that ends where its count says is left alone. To repair what such a string holds, pass its bytes to `repair`.
 - A reading has one doubt for each value that it hides in a string whose count it changes, one for each key or value that a list has beyond its stated size, and one for each list that's shorter than stated.
 - A value is hidden if it's spelled out where one could start: at the start of the string, or straight after `";`, `}` or another value's opening. What a nested serialized string holds is read, and so isn't hidden.
+- An opening that states a length (`s:`, `E:`, `O:` or `C:`) anywhere else in a stale string or payload isn't a doubt, and doesn't affect which reading wins. But a text that would be `:repaired` is then `:doubtful`, since that length may be stale too.
 - Whitespace may follow the value, and is kept. Nothing else may, and nothing may come before it.
 - A count may have leading zeros. An integer or a count that doesn't fit in 64 signed bits isn't read, and nor is PHP's obsolete `S:` string.
 - A float that's too large for 64 bits, such as `d:1e999;`, isn't read, and nor is a count with a sign. `INF` and `NAN` may have a sign.

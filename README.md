@@ -25,9 +25,9 @@ fn main() {
 | `repair(text)` returns | When |
 |-|-|
 | `:valid(reading)` | The text parsed strictly, and is unchanged. |
-| `:repaired(reading)` | Exactly one reading is without doubts. It only changes lengths. |
+| `:repaired(reading)` | Exactly one reading is without doubts. It only changes lengths, and leaves none unread inside a stale string. |
 | `:ambiguous(first, other)` | Two or more readings are without doubts. `first` has the fewest corrections, but may not be the one that you meant. `other` is any one of the rest. |
-| `:doubtful(reading)` | One reading is best, but it has *doubts*: it changes a list's size, or leaves what looks like a value unread inside a stale string. |
+| `:doubtful(reading)` | One reading is best, but it has *doubts*: it changes a list's size, or leaves what looks like a value unread inside a stale string. Or a stale string has a length further inside it, as in an `ArrayObject` or in `url\|s:5:"hello";`, which isn't corrected. |
 | `:tied(one, other)` | At least these two readings are best, with equal doubts and equally few corrections. |
 | `:out_of_budget(reading?)` | The search ran out of steps before it could tell which of those it is. It gives the best reading so far, unless that's too deep, but there seldom is one. |
 
@@ -54,7 +54,7 @@ It fails with `:unrepairable` if no change of counts would help, or `:too_deep` 
 - Every reading's value is what `parse` makes of its text.
 - The search takes no more steps than its budget. The answer is `:out_of_budget` exactly when the search has spent them all and isn't over. Any other answer, or failure, is the same with every larger budget.
 - The two readings of `:tied` have equally many corrections, and the first of `:ambiguous` has fewer than the other.
-- The answer follows from what the search found, unless it fails with `:too_deep`. It's `:tied` if two readings with equal doubts and corrections meet on the way to the best one. Otherwise it's `:doubtful` if the best has doubts, `:ambiguous` if a second without doubts meets it, and `:repaired` if none does. Where readings meet, the search keeps the best, and remembers that there was another with as few doubts. That it tries every reading, and counts their doubts rightly, is only tested.
+- The answer follows from what the search found, unless it fails with `:too_deep`. It's `:tied` if two readings with equal doubts and corrections meet on the way to the best one. Otherwise it's `:doubtful` if the best has doubts, `:ambiguous` if a second without doubts meets it, and `:repaired` if none does, unless a length is found unread inside a stale string, which is `:doubtful` too. Where readings meet, the search keeps the best, and remembers that there was another with as few doubts. That it tries every reading, counts their doubts rightly and finds every unread length is only tested.
 
 **Checked on every call.** The package panics if one of these is false.
 - Each correction replaces a whole number by a different one, and they're in the order of the text.
@@ -65,5 +65,5 @@ It fails with `:unrepairable` if no change of counts would help, or `:too_deep` 
 **Only tested**
 - That the grammar is PHP's format, on examples written by hand and on generated values that are written and read back. It hasn't been compared with PHP itself. Numbers are read by Stet's own functions, in both the parser and the grammar.
 - That the search misses no reading and counts doubts as NOTES.md says. So it's only tested that the best reading wins, that every tie and every second reading without doubts is noticed, and that `:unrepairable` is right, as it's given without a search for text that was cut short. It's compared with a model that knows every token and lists every reading, on 40,000 small and misleading texts, some 50,000 small replacements, and some 45,000 edits of one byte. On 4,000 of those texts, and on crowded settings that get a warning, every budget is tried until one is enough.
-- That a repair gives what a careful search and replace would have written, with no entries merged or split, on 5,000 generated settings and a few large ones. On some 40,000 replacements in settings that are crowded so as to mislead it, a different text is never called repaired.
+- That a repair gives what a careful search and replace would have written, with no entries merged or split, on 5,000 generated settings and a few large ones. On some 40,000 replacements in settings that are crowded so as to mislead it, a different text is never called repaired. Nor is it on some 13,000 settings that are serialized in the middle of a string or a payload.
 - The limit of 4,096 levels, `Value.get` and the demo, and that the default budget repairs 5 MB. Time and memory were measured by hand.

@@ -4,7 +4,8 @@ pub module
 
 import ./audit { are_read_as_counts }
 import ./correction {
-  are_in_openings, are_of_counts, corrected, differs_only_by, keep_list_sizes, without_digits,
+  are_in_openings, are_of_counts, bury_a_length, corrected, differs_only_by, keep_list_sizes,
+  without_digits,
 }
 import ./grammar { spells }
 import ./search { Findings, Graph, search }
@@ -23,12 +24,12 @@ pub data Reading { value: Value, text: List<u8>, corrections: List<Correction> }
 
 pub type Outcome =
   | valid(Reading)     // The input needed no repair.
-  | repaired(Reading)  // This is the only reading without doubts.
+  | repaired(Reading)  // This is the only reading without doubts, and it leaves no length unread.
   // Both readings are without doubts, and there may be more that are. The first has the fewest
   // corrections, but the text can't tell which was meant.
   | ambiguous(Reading, Reading)
-  // Every reading changes a list's size, or leaves what looks like a value unread inside a stale
-  // string. This is the best of them, but the damage may be more than a search and replace.
+  // This is the best reading, but it changes a list's size, or leaves what looks like a value
+  // unread inside a stale string. The damage may be more than it corrects.
   | doubtful(Reading)
   | tied(Reading, Reading)   // These are equally good, and there may be more that are.
   | out_of_budget(Reading?)  // This is the best so far, if there's one that isn't too deep.
@@ -70,7 +71,7 @@ pub fn repair(text: [u8], budget: Size = default_budget) -> Outcome fails Proble
   claim every Graph.explore(graph, _) returned is_complete {
     not is_complete
       or if succeeds {
-        is_verdict_on(graph, result)
+        is_verdict_on(text, graph, result)
       } else {
         if graph.has_reading() { fails :too_deep } else { fails :unrepairable }
       }
@@ -127,11 +128,13 @@ spec fn every_reading_is_faithful(text: [u8], outcome: Outcome) -> Bool {
 }
 
 // Says that this is the outcome for what a finished search has found.
-spec fn is_verdict_on(graph: Graph, outcome: Outcome) -> Bool {
+spec fn is_verdict_on(text: [u8], graph: Graph, outcome: Outcome) -> Bool {
+  is_sole_reading = graph.doubts() == 0 and not graph.has_rival() and not graph.has_tie()
   graph.has_reading() and match outcome {
-    :repaired(_) => graph.doubts() == 0 and not graph.has_rival() and not graph.has_tie()
+    :repaired(reading) => is_sole_reading and not bury_a_length(text, reading.corrections)
     :ambiguous(_, _) => graph.doubts() == 0 and graph.has_rival() and not graph.has_tie()
-    :doubtful(_) => graph.doubts() > 0 and not graph.has_tie()
+    :doubtful(reading) => (graph.doubts() > 0 and not graph.has_tie())
+      or (is_sole_reading and bury_a_length(text, reading.corrections))
     :tied(_, _) => graph.has_tie()
     :valid(_) | :out_of_budget(_) => false
   }
@@ -156,7 +159,10 @@ fn outcome_of(text: [u8], findings: Findings) -> Outcome fails Problem {
     return if rival.size == corrections.size { :tied(best, other) } else { :ambiguous(best, other) }
   }
 
-  if findings.doubts > 0 { :doubtful(best) } else { :repaired(best) }
+  // A buried length isn't one of the search's doubts. If it were, a reading that swallows entries
+  // by chance could be left as the only one without any, and win unwarned.
+  is_sure = findings.doubts == 0 and not bury_a_length(text, corrections)
+  if is_sure { :repaired(best) } else { :doubtful(best) }
 }
 
 // One that's too deep is left out, and isn't a failure, since more steps might find a better one.

@@ -124,6 +124,15 @@ test "a stale count that's left unread after other content gets a warning" {
     == ["doubtful", `s:31:"url|s:23:"https://example.org";";`]
 }
 
+test "so does a class name or an enum case, but not what states no length" {
+  expect repair("s:1:\"x{each(`O:1:"A":0:{}`, `C:1:"A":0:{}`, `E:3:"A:b";`)}\";") is :doubtful(_)
+  expect repair("s:1:\"x{each("i:1;", "a:0:\{}", " hours:12:")}\";") is :repaired(_)
+}
+
+test "a length that's left unread doesn't hand the win to a reading that merges entries" {
+  expect repair(`a:1:{s:30:"|s:1:"/a";s:49:"a:1:{s:4:"link";s:24:"/b";}";}`) is :ambiguous(_, _)
+}
+
 test "a list's size is corrected, but doubtfully, since replacing text doesn't change it" {
   expect summary(`a:3:{i:0;s:1:"ab";}`) == ["doubtful", `a:1:{i:0;s:2:"ab";}`]
   expect summary(`a:0:{i:0;N;i:1;N;}`) == ["doubtful", `a:2:{i:0;N;i:1;N;}`]

@@ -29,6 +29,11 @@ pub data Token { start: Size, end: Size, shape: Shape }
 
 pub fn Token.can_be_key(self) -> Bool { @shape is :int(_) | :string(_) }
 
+// Says whether the token has a count of bytes, which replacing text can make stale.
+pub fn Token.states_a_length(self) -> Bool {
+  @shape is :string(_) | :enum_case(_) | :custom(_, _) | :object(_, _)
+}
+
 // Returns the count of what the token opens, or none for a scalar.
 pub fn Token.count(self) -> Count? {
   match @shape {

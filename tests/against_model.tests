@@ -116,7 +116,7 @@ fn check(text: Str) -> Text {
     [] => "unrepairable"
     [only] if only.changes.is_empty() => "valid"
     [_] if without_doubts.size > 1 => "ambiguous"
-    [only] => if only.doubts == 0 { "repaired" } else { "doubtful" }
+    [only] => if only.doubts == 0 and not only.buries_length { "repaired" } else { "doubtful" }
     else => "tied"
   }
 

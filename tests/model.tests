@@ -6,7 +6,14 @@
 pub data Change { start: Int, end: Int, kind: Text, stated: Int, actual: Int, nesting: Int }
 
 // A reading of the text from some place up to `end`. Its changes are in the order of the text.
-pub data Candidate { end: Int, text: Text, doubts: Int, changes: List<Change> }
+// `buries_length` says that a stale string has an opening with a length somewhere in its content.
+pub data Candidate {
+  end: Int,
+  text: Text,
+  doubts: Int,
+  changes: List<Change>,
+  buries_length: Bool = false,
+}
 
 pub fn all_readings(text: Str) -> List<Candidate> {
   values(text, 0)
@@ -91,6 +98,10 @@ fn hidden_values(text: Str, start: Int, end: Int) -> Int {
   hidden
 }
 
+fn has_length(content: Str) -> Bool {
+  any at in 0..content.size { "sEOC".has(content[at]) and opening(content, at) is not none }
+}
+
 fn values(text: Str, at: Int) -> List<Candidate> {
   head = opening(text, at) else return []
   count = head.count else return [kept(text, at, head.end)]
@@ -111,6 +122,7 @@ fn joined(first: Candidate, second: Candidate) -> Candidate {
     text: first.text + second.text,
     doubts: first.doubts + second.doubts,
     changes: first.changes + second.changes,
+    buries_length: first.buries_length or second.buries_length,
   }
 }
 
@@ -158,7 +170,8 @@ fn strings(text: Str, head: Opening, length: Number, closer: Str) -> List<Candid
   for end in head.end..text.size {
     if not text[end..].starts_with(closer) { continue }
     doubts = if end == stated_end { 0 } else { hidden_values(text, head.end, end) }
-    contents.push(Candidate { ..kept(text, head.end, end), doubts })
+    buries_length = end != stated_end and has_length(text[head.end..end])
+    contents.push(Candidate { ..kept(text, head.end, end), doubts, buries_length })
   }
 
   contents.retain(content => text[content.end..].starts_with(closer))

@@ -80,18 +80,23 @@ fn surroundings() -> List<(Text, Text)> {
 }
 
 test "no count is left stale in what's called repaired, whatever stands around it" {
-  var rng = random.new(4)
+  var rng = random.new(4), repairs = 0
   for (before, after) in surroundings() {
     for _ in 0..50 {
       holder = Holder.all[rng.below(Holder.all.size)]
       embedded = Setting.embedded(holder, before, some_setting(edit rng, 2), after)
       setting = if rng.below(2) == 0 { embedded } else { :serialized(:group([("@", embedded)])) }
       (old_name, new_name) = ("Q".repeat(1 + rng.below(30)), "z".repeat(rng.below(30)))
-      if recount.repair(written(setting, old_name, new_name)) is :repaired(reading) {
+
+      // The budget is small because a search that ends in a warning can be long.
+      if recount.repair(written(setting, old_name, new_name), budget: 2_000) is :repaired(reading) {
         expect reading.text.utf8_lossy() == written(setting, new_name, new_name)
+        repairs += 1
       }
     }
   }
+
+  expect repairs >= 1_000
 }
 
 test "thousands of stale counts are recovered within the default budget" {
