@@ -1,5 +1,6 @@
 // Writes generated values as PHP would, and expects to read them back.
 
+import random { Rng }
 import recount { Entry, Value }
 
 // Any bytes are generated for a class's name, and any value for a key, so these make them legal.
@@ -62,4 +63,31 @@ test "no value reads back if it's cut short, or has more after it" (generated: V
   text = written(legal(generated))
   for size in 0..text.size { expect recount.parse(text[..size]) fails :malformed(_) }
   expect recount.parse(concat([text, " N;"])) fails :malformed(text.size)
+}
+
+// Writes `innermost` inside this many lists and objects, some of which have an entry beside it.
+fn buried(edit rng: Rng, innermost: Str, depth: Size) -> Text {
+  levels: [(Str, Str); 4] = [
+    (`a:1:{i:0;`, "}"),
+    (`O:1:"A":1:{s:1:"k";`, "}"),
+    (`a:2:{i:0;a:0:{}i:1;`, "}"),
+    (`a:2:{i:0;`, `i:1;N;}`),
+  ]
+
+  chosen = List.filled_by(depth, _ => levels[rng.below(levels.size)])
+  chosen.map(level => level.0).join("")
+    + innermost
+    + chosen.reversed().map(level => level.1).join("")
+}
+
+test "a text is too deep just when a value is inside more than 4,096 lists and objects" {
+  var rng = random.new(1)
+  depth = each(4094..=4098)
+  innermost = each("N;", "a:0:\{}", `s:12:"a:1:{i:0;N;}";`, `s:1:"stale";`, `s:1:"a:1:{i:0;N;}";`)
+  text = buried(edit rng, innermost, depth)
+  if depth > 4096 {
+    expect recount.repair(text) fails :too_deep
+  } else {
+    expect recount.repair(text) is :valid(_) | :repaired(_)
+  }
 }
