@@ -31,7 +31,7 @@ fn main() {
 | `:tied(one, other)` | At least these two readings are best, with equal doubts and equally few corrections. |
 | `:out_of_budget(reading?)` | The search ran out of steps before it could tell which of those it is. It gives the best reading so far, unless that's too deep, but there seldom is one. |
 
-It fails with `:unrepairable` if no change of counts would help, or `:too_deep` if the text as it stands, or a finished search's reading, is past PHP's 4,096 levels. `parse(text)` is the strict parser alone. Both take bytes in any encoding. Objects and references come back as plain data, which value.stet describes, and correction.stet describes a correction. NOTES.md says how readings are ranked.
+It fails with `:unrepairable` if no change of counts would help, or `:too_deep` if the text as it stands, or a finished search's reading, has a value inside more than 4,096 lists and objects, which is PHP's limit. `parse(text)` is the strict parser alone. Both take bytes in any encoding. Objects and references come back as plain data, which value.stet describes, and correction.stet describes a correction. NOTES.md says how readings are ranked.
 
 **Two limits** can give you the wrong text with no warning:
 - A damaged text that happens to parse strictly is called valid. A stale count may land on a later string's ending, or the damage may lie inside a string whose own count is right. Such a string is left alone even when the rest of the text is repaired.

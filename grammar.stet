@@ -28,10 +28,12 @@ pub spec fn after_list(text: [u8], at: Int, entries: [Entry]) -> Int? {
 pub spec fn after_entries(text: [u8], at: Int, entries: [Entry], count: Int) -> Int? {
   if count <= 0 { return at }
   if count > entries.size { return none }
-  entry = entries[count - 1]
+  after_entry(text, try after_entries(text, at, entries, count - 1), entries[count - 1])
+}
+
+pub spec fn after_entry(text: [u8], at: Int, entry: Entry) -> Int? {
   if entry.key is not :int(_) | :string(_) { return none }
-  key_start = try after_entries(text, at, entries, count - 1)
-  after_value(text, try after_value(text, key_start, entry.key), entry.value)
+  after_value(text, try after_value(text, at, entry.key), entry.value)
 }
 
 // An opening is a whole scalar, or all that comes before a value's bytes or entries.

@@ -80,7 +80,7 @@ test "text that was cut short is refused without a search" {
 
 test "text that's too deep is refused, whether or not it's damaged" {
   key = each(`s:1:"k";`, `s:2:"k";`)
-  expect repair("a:1:\{{key}".repeat(4096) + "N;" + "}".repeat(4096)) fails :too_deep
+  expect repair("a:1:\{{key}".repeat(4097) + "N;" + "}".repeat(4097)) fails :too_deep
 }
 
 test "counts inside a nested string are repaired, and its length includes their new digits" {

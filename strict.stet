@@ -1,12 +1,13 @@
 // Parses serialized text whose counts are all right.
 
 import ./grammar {
-  after_entries, after_list, earlier_entries_are_written, after_opening, after_value, spells,
+  after_entries, after_entry, after_list, earlier_entries_are_written, after_opening, after_value,
+  spells,
 }
 import ./token { ClassName, Count, Token, closer, token_at }
 import ./value { Entry, Value }
 
-// This is PHP's own default for how deep values may nest.
+// This is PHP's own default for how many lists and objects a value may be inside.
 pub const depth_limit = 4096
 
 // :malformed holds the offset of the first byte that couldn't be read, or of the count that didn't
@@ -61,7 +62,6 @@ fn Parser.token(edit self) -> Token {
 
 // Reads the rest of the value that `opening` began.
 fn Parser.value(edit self, opening: Token) -> Value {
-  max_depth depth_limit
   proved require opening.is_read_from(@text) and @at == opening.end
   claim @text == old @text
   claim never fails Problem.unrepairable
@@ -136,13 +136,28 @@ fn Parser.entries(edit self, size: Count) -> List<Entry> {
       earlier_entries_are_written(@text, old @at, written, done + 1, written.size)
     }
 
-    opening = @token()
-    if not opening.can_be_key() { fail Problem.malformed(opening.start) }
-    key = @value(opening)
-    entries.push(Entry { key, value: @value(@token()) })
+    entries.push(@entry())
   }
 
   if @text.get(@at) != '}' { fail Problem.malformed(@at) }
   @at += 1
   entries
+}
+
+// One call of this is under way for each list or object that a value is inside.
+fn Parser.entry(edit self) -> Entry {
+  max_depth depth_limit
+  claim @text == old @text
+  claim never fails Problem.unrepairable
+  claim if succeeds { after_entry(@text, old @at, result) == @at }
+  claim every written: Entry {
+    if after_entry(@text, old @at, written) is some(end) {
+      (succeeds and @at == end) or fails TooDeep
+    }
+  }
+
+  opening = @token()
+  if not opening.can_be_key() { fail Problem.malformed(opening.start) }
+  key = @value(opening)
+  Entry { key, value: @value(@token()) }
 }

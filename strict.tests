@@ -74,15 +74,9 @@ test "what isn't a token is refused" {
 
 expect parse("a:1:\{N;N;}") fails :malformed(5)
 
-fn nested_lists(depth: Size) -> Text {
-  "a:1:\{i:0;".repeat(depth - 1) + "N;" + "}".repeat(depth - 1)
-}
+fn nested_lists(depth: Size) -> Text { "a:1:\{i:0;".repeat(depth) + "N;" + "}".repeat(depth) }
 
 test "values nest as deep as the limit, and no deeper" {
   expect parse(nested_lists(4096)) is :list(_)
   expect parse(nested_lists(4097)) fails :too_deep
-}
-
-test "a value inside 4,096 lists is read, as it is in PHP" {
-  expect parse("a:1:\{i:0;".repeat(4096) + "N;" + "}".repeat(4096)) is :list(_)
 }
