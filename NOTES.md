@@ -1,6 +1,9 @@
 # Notes
 
 ## Open questions
+- **Should a damaged text get a warning when a nested string's own count fits, but the counts inside it don't?** It was settled that such a string is left alone. But two replacements that cancel out, such as `http:` to `https:` and a name that's a byte shorter, then give a text that's called repaired and still has stale counts, against rule 8. Offering the inner repair as a second reading would make it `:ambiguous`, and would also warn about nested text that was broken all along.
+- **Should the payloads of `ArrayObject` and its like be repaired inside?** PHP before 7.4 writes them as `C:…{x:i:0;a:1:{…};m:a:0:{}}`, which isn't one value. Only the payload's length is corrected, with a warning. Repairing the rest needs each class's own format.
+- **Is `:out_of_budget` good enough for a few hundred look-alike nested strings?** If a replacement makes each of their counts fit a later ending, 400 of them in 50 KB can use up the default budget. A larger budget gets further, at some 350 bytes a step. Doing better needs a sharper way to rule out readings that can't finish.
 - **What if the second reading without doubts nests more than 4,096 deep?** It can't be returned, and calling the first one repaired would break rule 7. So `repair` fails with `:too_deep`, as it does when one of two tied readings is too deep.
 - **What if a stale count leads the strict parser into a string that holds 4,096 openings of lists?** `repair` fails with `:too_deep` and doesn't search, though the text that was meant may be shallow. Searching would find it, but a text that really is too deep could then get `:out_of_budget`.
 

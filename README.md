@@ -33,11 +33,12 @@ fn main() {
 
 It fails with `:unrepairable` if no change of counts would help, or `:too_deep` if the text as it stands, or a finished search's reading, has a value inside more than 4,096 lists and objects, which is PHP's limit. `parse(text)` is the strict parser alone. Both take bytes in any encoding. Objects and references come back as plain data, which value.stet describes, and correction.stet describes a correction. NOTES.md says how readings are ranked.
 
-**Two limits** can give you the wrong text with no warning:
-- A damaged text that happens to parse strictly is called valid. A stale count may land on a later string's ending, or the damage may lie inside a string whose own count is right. Such a string is left alone even when the rest of the text is repaired.
+**Three limits** can give you the wrong text with no warning:
+- A damaged text that happens to parse strictly is called valid. A stale count may land on a later string's ending, or the damage may lie inside a string whose own count is right. Such a string is left alone even when the rest of the text is repaired. Two replacements can cause that, if one adds as many bytes to a nested string as the other takes away, so repair after each one.
 - A reading without doubts wins unwarned, even if the one that you meant has doubts. If a stale string of yours only looks like serialized text, the counts inside it may be "corrected" too.
+- Serialized text that's escaped, as inside JSON, is taken for plain content, and its counts stay stale.
 
-**The budget** is a million steps, unless you write `repair(text, budget: n)`. A step reads one token or tries one ending of a string. The default repairs about 5 MB of ordinary settings, in about a second and 350 MB. Where many stale counts fit other endings by chance, it repairs much less, and 1 MB can be too much. Text with several doubts, or with damage to more than its counts, can use it up in a few KB. Valid text needs no steps.
+**The budget** is a million steps, unless you write `repair(text, budget: n)`. A step reads one token or tries one ending of a string. The default repairs about 5 MB of ordinary settings, in about a second and 350 MB. Where many stale counts fit other endings by chance, the steps grow with the square of their number, and 50 KB of look-alike nested strings can be too much. Text with several doubts, or with damage to more than its counts, can use it up in about 1 KB. Valid text needs no steps. The budget doesn't cover indexing a damaged text, which can take 50 times its size in memory.
 
 **The demo** repairs its standard input. On any warning it writes no text, says why, and exits with 1.
 

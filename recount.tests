@@ -239,3 +239,15 @@ test "a float that's too large and a count with a sign aren't read, but NAN may 
   expect repair(each("d:1e999;", `s:+1:"a";`)) fails :unrepairable
   expect repair("d:-NAN;") is :valid(_)
 }
+
+test "two replacements that cancel out in a nested string leave its counts stale, unwarned" {
+  // http: became https:, and old.example became ne.example. NOTES.md asks whether this should warn.
+  nested = `s:59:"a:2:{i:0;s:16:"https://a.example";i:1;s:13:"a@ne.example";}";`
+  expect summary(`a:1:{s:11:"ne.example";` + nested + "}")
+    == ["repaired", `a:1:{s:10:"ne.example";` + nested + "}"]
+}
+
+test "serialized text that's escaped is only content" {
+  content = `{"v":"s:23:\"https://example.org\";"}`
+  expect summary("s:41:\"{content}\";") == ["repaired", "s:37:\"{content}\";"]
+}
