@@ -240,11 +240,54 @@ test "a float that's too large and a count with a sign aren't read, but NAN may 
   expect repair("d:-NAN;") is :valid(_)
 }
 
-test "two replacements that cancel out in a nested string leave its counts stale, unwarned" {
-  // http: became https:, and old.example became ne.example. NOTES.md asks whether this should warn.
+test "two replacements that cancel out in a nested string get a warning" {
+  // http: became https:, and CRLF became LF.
+  nested = `s:49:"a:2:{i:0;s:16:"https://a.example";i:1;s:4:"a` + "\n" + `b";}";`
+  :doubtful(reading) =
+    repair(`a:2:{i:0;s:16:"https://a.example";i:1;` + nested + "}") else panic("not doubtful")
+  expect reading.text.utf8_lossy() == `a:2:{i:0;s:17:"https://a.example";i:1;` + nested + "}"
+  expect reading.corrections
+    == [Correction { kind: :string_length, start: 11, end: 13, stated: 16, actual: 17, nesting: 0 }]
+}
+
+test "so do two replacements of which one is also in a key" {
+  // http: became https:, and old.example became ne.example.
   nested = `s:59:"a:2:{i:0;s:16:"https://a.example";i:1;s:13:"a@ne.example";}";`
   expect summary(`a:1:{s:11:"ne.example";` + nested + "}")
-    == ["repaired", `a:1:{s:10:"ne.example";` + nested + "}"]
+    == ["doubtful", `a:1:{s:10:"ne.example";` + nested + "}"]
+}
+
+// Puts the value in a list, after a stale string. Returns the outcome's case, and expects that only
+// the stale string is corrected.
+fn verdict_beside_stale_string(sample: Str) -> Text {
+  outcome = summary(`a:2:{i:0;s:1:"ab";i:1;` + sample + "}")
+  expect outcome[1..] == [`a:2:{i:0;s:2:"ab";i:1;` + sample + "}"]
+  outcome[0]
+}
+
+test "a length that doesn't fit gets a warning, wherever it is in what's left alone" {
+  sample = each(
+    `C:11:"ArrayObject":37:{x:i:0;a:1:{i:0;s:3:"hello";};m:a:0:{}}`,
+    `s:13:"O:1:"AB":0:{}";`,
+    `s:16:"url|s:3:"hello";";`,
+  )
+
+  expect verdict_beside_stale_string(sample) == "doubtful"
+}
+
+test "a length that fits gets none, and nor does a list's size" {
+  sample = each(`s:16:"url|s:5:"hello";";`, `s:12:"a:3:{i:0;N;}";`)
+  expect verdict_beside_stale_string(sample) == "repaired"
+}
+
+test "a string that's left alone inside a repaired one gets the warning too" {
+  expect summary(`s:1:"a:2:{i:0;s:1:"ab";i:1;s:12:"s:3:"hello";";}";`)
+    == ["doubtful", `s:43:"a:2:{i:0;s:2:"ab";i:1;s:12:"s:3:"hello";";}";`]
+}
+
+test "a length doesn't fit if its closer is outside the string that was left alone" {
+  expect summary(`a:2:{i:0;s:7:"s:14:"x";i:1;s:1:"ab";}`)
+    == ["doubtful", `a:2:{i:0;s:7:"s:14:"x";i:1;s:2:"ab";}`]
 }
 
 test "serialized text that's escaped is only content" {
