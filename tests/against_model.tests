@@ -116,7 +116,8 @@ fn check(text: Str) -> Text {
     [] => "unrepairable"
     [only] if only.changes.is_empty() => "valid"
     [_] if without_doubts.size > 1 => "ambiguous"
-    [only] => if only.doubts == 0 and not only.buries_length { "repaired" } else { "doubtful" }
+    [only] if only.doubts > 0 or only.buries_length or only.keeps_misfit => "doubtful"
+    [_] => "repaired"
     else => "tied"
   }
 

@@ -7,12 +7,14 @@ pub data Change { start: Int, end: Int, kind: Text, stated: Int, actual: Int, ne
 
 // A reading of the text from some place up to `end`. Its changes are in the order of the text.
 // `buries_length` says that a stale string has an opening with a length somewhere in its content.
+// `keeps_misfit` says that a string that's left alone has one whose length doesn't fit.
 pub data Candidate {
   end: Int,
   text: Text,
   doubts: Int,
   changes: List<Change>,
   buries_length: Bool = false,
+  keeps_misfit: Bool = false,
 }
 
 pub fn all_readings(text: Str) -> List<Candidate> {
@@ -102,6 +104,20 @@ fn has_length(content: Str) -> Bool {
   any at in 0..content.size { "sEOC".has(content[at]) and opening(content, at) is not none }
 }
 
+fn has_misfit(content: Str) -> Bool {
+  for at in 0..content.size {
+    if not "sEOC".has(content[at]) { continue }
+    head = opening(content, at) else continue
+    if head.class is some((length, name_size)) and length.value != name_size { return true }
+    if head.letter == 'O' { continue }
+    closer = if head.letter == 'C' { "}" } else { `";` }
+    lengths = content[head.end..].find_all_bytes(closer)
+    if not lengths.any(length => length == head.count?.value) { return true }
+  }
+
+  false
+}
+
 fn values(text: Str, at: Int) -> List<Candidate> {
   head = opening(text, at) else return []
   count = head.count else return [kept(text, at, head.end)]
@@ -123,6 +139,7 @@ fn joined(first: Candidate, second: Candidate) -> Candidate {
     doubts: first.doubts + second.doubts,
     changes: first.changes + second.changes,
     buries_length: first.buries_length or second.buries_length,
+    keeps_misfit: first.keeps_misfit or second.keeps_misfit,
   }
 }
 
@@ -171,7 +188,8 @@ fn strings(text: Str, head: Opening, length: Number, closer: Str) -> List<Candid
     if not text[end..].starts_with(closer) { continue }
     doubts = if end == stated_end { 0 } else { hidden_values(text, head.end, end) }
     buries_length = end != stated_end and has_length(text[head.end..end])
-    contents.push(Candidate { ..kept(text, head.end, end), doubts, buries_length })
+    keeps_misfit = end == stated_end and has_misfit(text[head.end..end])
+    contents.push(Candidate { ..kept(text, head.end, end), doubts, buries_length, keeps_misfit })
   }
 
   contents.retain(content => text[content.end..].starts_with(closer))

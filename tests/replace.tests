@@ -3,7 +3,7 @@
 
 import random { Rng }
 import recount
-import ./settings { Holder, Setting, crowded_setting, written }
+import ./settings { Holder, Setting, crowded_setting, reworded, written }
 
 const keys: List<Text> = ["id", "url", "title", "@", "widget_text", ""]
 
@@ -97,6 +97,38 @@ test "no count is left stale in what's called repaired, whatever stands around i
   }
 
   expect repairs >= 1_000
+}
+
+// Where two changes cancel out, some string has grown. None of these strings holds a closer, so its
+// count can't fit by chance.
+test "after two replacements that may cancel out, just the text that was meant is called repaired" {
+  var rng = random.new(5), repairs = 0, warnings = 0
+  for _ in 0..10_000 {
+    inner = crowded_setting(edit rng, 3)
+    holder = Holder.all[rng.below(Holder.all.size)]
+    held = if rng.below(3) == 0 { Setting.embedded(holder, "url|", inner, "") } else { inner }
+    setting = Setting.group([("@", held)])
+
+    // The name loses as many bytes as the word gains, and either may be the one that grows.
+    new_word = "w".repeat(rng.below(20))
+    (old_name, new_name) = ("Q".repeat(4 + new_word.size), "z".repeat(8))
+    damaged = written(setting, old_name, new_name).replace("link", new_word)
+    meant = written(reworded(setting, "link", new_word), new_name, new_name)
+    match recount.repair(damaged, budget: 2_000) {
+      :repaired(reading) => {
+        expect reading.text.utf8_lossy() == meant
+        repairs += 1
+      }
+      :doubtful(reading) => {
+        expect reading.text.utf8_lossy() != meant
+        warnings += 1
+      }
+      :valid(reading) => expect reading.text == damaged.bytes
+      :ambiguous(_, _) | :tied(_, _) | :out_of_budget(_) => {}
+    }
+  }
+
+  expect repairs >= 1_000 and warnings >= 1_000
 }
 
 test "thousands of stale counts are recovered within the default budget" {

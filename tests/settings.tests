@@ -41,6 +41,20 @@ pub fn written(setting: Setting, counted_name: Str, name: Str) -> Text {
   }
 }
 
+// Replaces a word in every key and string, so that `written` gives counts that include the change.
+pub fn reworded(setting: Setting, word: Str, new_word: Str) -> Setting {
+  match setting {
+    :number(_) => setting
+    :text(text) => :text(text.replace(word, new_word))
+    :serialized(inner) => :serialized(reworded(inner, word, new_word))
+    :embedded(holder, before, inner, after) =>
+      :embedded(holder, before, reworded(inner, word, new_word), after)
+    :group(entries) => :group(
+      entries.map(((key, value)) => (key.replace(word, new_word), reworded(value, word, new_word)))
+    )
+  }
+}
+
 // Short strings put endings close together, and a nested group gives a string that runs on into it
 // something to finish with.
 pub fn crowded_setting(edit rng: Rng, depth: Int) -> Setting {
