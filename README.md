@@ -25,16 +25,17 @@ fn main() {
 | `repair(text)` returns | When |
 |-|-|
 | `:valid(reading)` | The text parsed strictly, and is unchanged. |
-| `:repaired(reading)` | Exactly one reading is without doubts. It only changes lengths, and leaves none unread inside a stale string. |
+| `:repaired(reading)` | Exactly one reading is without doubts. It only changes lengths, leaves none unread inside a stale string, and leaves alone no string that holds one which doesn't fit. |
 | `:ambiguous(first, other)` | Two or more readings are without doubts. `first` has the fewest corrections, but may not be the one that you meant. `other` is any one of the rest. |
-| `:doubtful(reading)` | One reading is best, but it has *doubts*: it changes a list's size, or leaves what looks like a value unread inside a stale string. Or a stale string has a length further inside it, as in an `ArrayObject` or in `url\|s:5:"hello";`, which isn't corrected. |
+| `:doubtful(reading)` | One reading is best, but it has *doubts*: it changes a list's size, or leaves what looks like a value unread inside a stale string. Or a stale string has a length further inside it, as in an `ArrayObject` or in `url\|s:5:"hello";`, which isn't corrected. Or a string or payload is left alone, since it ends where its count says, but holds a length that doesn't fit, as in `s:12:"s:3:"hello";";`. Two replacements that cancel out can cause that. |
 | `:tied(one, other)` | At least these two readings are best, with equal doubts and equally few corrections. |
 | `:out_of_budget(reading?)` | The search ran out of steps before it could tell which of those it is. It gives the best reading so far, unless that's too deep, but there seldom is one. |
 
 It fails with `:unrepairable` if no change of counts would help, or `:too_deep` if the text as it stands, or a finished search's reading, has a value inside more than 4,096 lists and objects, which is PHP's limit. `parse(text)` is the strict parser alone. Both take bytes in any encoding. Objects and references come back as plain data, which value.stet describes, and correction.stet describes a correction. NOTES.md says how readings are ranked.
 
-**Three limits** can give you the wrong text with no warning:
-- A damaged text that happens to parse strictly is called valid. A stale count may land on a later string's ending, or the damage may lie inside a string whose own count is right. Such a string is left alone even when the rest of the text is repaired. Two replacements can cause that, if one adds as many bytes to a nested string as the other takes away, so repair after each one.
+**Four limits** can give you the wrong text with no warning:
+- A damaged text that happens to parse strictly is called valid. A stale count may land on a later string's ending, or the damage may lie inside a string whose own count is right. Two replacements can cause that, if one adds as many bytes to a nested string as the other takes away, so repair after each one.
+- Inside a string that's left alone, a stale length that lands on a later closer by chance still fits. If every stale length there does, the text can be called repaired.
 - A reading without doubts wins unwarned, even if the one that you meant has doubts. If a stale string of yours only looks like serialized text, the counts inside it may be "corrected" too.
 - Serialized text that's escaped, as inside JSON, is taken for plain content, and its counts stay stale.
 
@@ -55,7 +56,7 @@ It fails with `:unrepairable` if no change of counts would help, or `:too_deep` 
 - Every reading's value is what `parse` makes of its text.
 - The search takes no more steps than its budget. The answer is `:out_of_budget` exactly when the search has spent them all and isn't over. Any other answer, or failure, is the same with every larger budget.
 - The two readings of `:tied` have equally many corrections, and the first of `:ambiguous` has fewer than the other.
-- The answer follows from what the search found, unless it fails with `:too_deep`. It's `:tied` if two readings with equal doubts and corrections meet on the way to the best one. Otherwise it's `:doubtful` if the best has doubts, `:ambiguous` if a second without doubts meets it, and `:repaired` if none does, unless a length is found unread inside a stale string, which is `:doubtful` too. Where readings meet, the search keeps the best, and remembers that there was another with as few doubts. That it tries every reading, counts their doubts rightly and finds every unread length is only tested.
+- The answer follows from what the search found, unless it fails with `:too_deep`. It's `:tied` if two readings with equal doubts and corrections meet on the way to the best one. Otherwise it's `:doubtful` if the best has doubts, `:ambiguous` if a second without doubts meets it, and `:repaired` if none does, unless a length is found unread inside a stale string, or found not to fit inside a string that the reading leaves alone. Either is `:doubtful` too, with the same reading. Where readings meet, the search keeps the best, and remembers that there was another with as few doubts. That it tries every reading, counts their doubts rightly, and finds every unread length, every string that's left alone and every length in one that doesn't fit, is only tested.
 
 **Checked on every call.** The package panics if one of these is false.
 - Each correction replaces a whole number by a different one, and they're in the order of the text.
@@ -66,5 +67,5 @@ It fails with `:unrepairable` if no change of counts would help, or `:too_deep` 
 **Only tested**
 - That the grammar is PHP's format, on examples written by hand and on generated values that are written and read back. It hasn't been compared with PHP itself. Numbers are read by Stet's own functions, in both the parser and the grammar.
 - That the search misses no reading and counts doubts as NOTES.md says. So it's only tested that the best reading wins, that every tie and every second reading without doubts is noticed, and that `:unrepairable` is right, as it's given without a search for text that was cut short. It's compared with a model that knows every token and lists every reading, on 40,000 small and misleading texts, some 50,000 small replacements, and some 45,000 edits of one byte. On 4,000 of those texts, and on crowded settings that get a warning, every budget is tried until one is enough.
-- That a repair gives what a careful search and replace would have written, with no entries merged or split, on 5,000 generated settings and a few large ones. On some 40,000 replacements in settings that are crowded so as to mislead it, a different text is never called repaired. Nor is it on some 13,000 settings that are serialized in the middle of a string or a payload.
+- That a repair gives what a careful search and replace would have written, with no entries merged or split, on 5,000 generated settings and a few large ones. On some 40,000 replacements in settings that are crowded so as to mislead it, a different text is never called repaired. Nor is it on some 13,000 settings that are serialized in the middle of a string or a payload, or on 10,000 that go through two replacements which may cancel out.
 - The limit of 4,096 levels, `Value.get` and the demo, and that the default budget repairs 5 MB. Time and memory were measured by hand.

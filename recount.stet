@@ -24,12 +24,13 @@ pub data Reading { value: Value, text: List<u8>, corrections: List<Correction> }
 
 pub type Outcome =
   | valid(Reading)     // The input needed no repair.
-  | repaired(Reading)  // This is the only reading without doubts, and it leaves no length unread.
+  | repaired(Reading)  // This is the only reading without doubts, and no length in it looks stale.
   // Both readings are without doubts, and there may be more that are. The first has the fewest
   // corrections, but the text can't tell which was meant.
   | ambiguous(Reading, Reading)
-  // This is the best reading, but it changes a list's size, or leaves what looks like a value
-  // unread inside a stale string. The damage may be more than it corrects.
+  // This is the best reading, but it changes a list's size, leaves what looks like a value unread
+  // inside a stale string, or leaves alone a string that holds a length which doesn't fit. The
+  // damage may be more than it corrects.
   | doubtful(Reading)
   | tied(Reading, Reading)   // These are equally good, and there may be more that are.
   | out_of_budget(Reading?)  // This is the best so far, if there's one that isn't too deep.
@@ -131,10 +132,11 @@ spec fn every_reading_is_faithful(text: [u8], outcome: Outcome) -> Bool {
 spec fn is_verdict_on(text: [u8], graph: Graph, outcome: Outcome) -> Bool {
   is_sole_reading = graph.doubts() == 0 and not graph.has_rival() and not graph.has_tie()
   graph.has_reading() and match outcome {
-    :repaired(reading) => is_sole_reading and not bury_a_length(text, reading.corrections)
+    :repaired(reading) =>
+      is_sole_reading and not bury_a_length(text, reading.corrections) and not graph.keeps_misfit()
     :ambiguous(_, _) => graph.doubts() == 0 and graph.has_rival() and not graph.has_tie()
     :doubtful(reading) => (graph.doubts() > 0 and not graph.has_tie())
-      or (is_sole_reading and bury_a_length(text, reading.corrections))
+      or (is_sole_reading and (bury_a_length(text, reading.corrections) or graph.keeps_misfit()))
     :tied(_, _) => graph.has_tie()
     :valid(_) | :out_of_budget(_) => false
   }
@@ -145,6 +147,12 @@ fn outcome_of(text: [u8], findings: Findings) -> Outcome fails Problem {
   claim if succeeds { (result is :out_of_budget(_)) == not findings.is_complete }
   claim if succeeds and result is :repaired(_) | :doubtful(_) { findings.rival is none }
   claim if succeeds and result is :repaired(_) { findings.doubts == 0 }
+
+  // A warning changes no reading.
+  claim if succeeds and result is :repaired(reading) | :doubtful(reading) {
+    findings.best == reading.corrections
+  }
+
   claim if fails { findings.is_complete }
   claim if fails {
     if findings.best is none { fails :unrepairable } else { fails :too_deep }
@@ -159,9 +167,10 @@ fn outcome_of(text: [u8], findings: Findings) -> Outcome fails Problem {
     return if rival.size == corrections.size { :tied(best, other) } else { :ambiguous(best, other) }
   }
 
-  // A buried length isn't one of the search's doubts. If it were, a reading that swallows entries
-  // by chance could be left as the only one without any, and win unwarned.
-  is_sure = findings.doubts == 0 and not bury_a_length(text, corrections)
+  // Neither a misfit nor a buried length is one of the search's doubts. If it were, a reading that
+  // swallows entries by chance could be left as the only one without any, and win unwarned.
+  is_sure =
+    findings.doubts == 0 and not findings.keeps_misfit and not bury_a_length(text, corrections)
   if is_sure { :repaired(best) } else { :doubtful(best) }
 }
 

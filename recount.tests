@@ -108,7 +108,7 @@ test "a length that the inner corrections make right again isn't changed" {
 
 test "a string that ends where its count says is left alone, even in a damaged text" {
   expect summary(`a:1:{s:9:"k";s:12:"s:3:"hello";";}`)
-    == ["repaired", `a:1:{s:1:"k";s:12:"s:3:"hello";";}`]
+    == ["doubtful", `a:1:{s:1:"k";s:12:"s:3:"hello";";}`]
 }
 
 test "a stale string that only begins like serialized text is kept as it is" {
@@ -182,8 +182,6 @@ test "a key that could swallow half of its value gets that warning, or runs out 
 test "a text with one reading without doubts is repaired, however much it looks like those" {
   expect summary(`a:1:{s:25:"/a";s:50:"a:1:{s:4:"link";s:25:"/b";}";}`)
     == ["repaired", `a:1:{s:2:"/a";s:26:"a:1:{s:4:"link";s:2:"/b";}";}`]
-  expect summary(`a:2:{i:0;s:13:"x";i:1;s:1:"y";i:1;s:9:"z";}`)
-    == ["repaired", `a:2:{i:0;s:13:"x";i:1;s:1:"y";i:1;s:1:"z";}`]
 }
 
 test "a text that parses strictly is valid, even if it has another reading without doubts" {
@@ -288,6 +286,8 @@ test "a string that's left alone inside a repaired one gets the warning too" {
 test "a length doesn't fit if its closer is outside the string that was left alone" {
   expect summary(`a:2:{i:0;s:7:"s:14:"x";i:1;s:1:"ab";}`)
     == ["doubtful", `a:2:{i:0;s:7:"s:14:"x";i:1;s:2:"ab";}`]
+  expect summary(`a:2:{i:0;s:13:"x";i:1;s:1:"y";i:1;s:9:"z";}`)
+    == ["doubtful", `a:2:{i:0;s:13:"x";i:1;s:1:"y";i:1;s:1:"z";}`]
 }
 
 test "serialized text that's escaped is only content" {

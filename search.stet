@@ -12,15 +12,17 @@ part proofs/search
 
 import ./correction { Correction, are_in_openings, keep_list_sizes }
 import ./outline { Outline }
-import ./token { Count, Token, closer, token_at }
+import ./token { Count, Token, closer, has_a_misfit, token_at }
 
 // `best` has the fewest corrections among the readings with the fewest doubts. `rival` is another
 // that's just as good, or failing that, another without doubts. If the search ran out of steps,
-// they're only the best so far.
+// they're only the best so far. `keeps_misfit` says that a string or payload which `best` leaves
+// alone holds a length that doesn't fit.
 pub data Findings {
   best: List<Correction>?,
   rival: List<Correction>?,
   doubts: Size,
+  keeps_misfit: Bool,
   is_complete: Bool,
 }
 
@@ -28,6 +30,7 @@ pub data Findings {
 pub spec fn Findings.are_of(self, graph: Graph) -> Bool {
   (@best is not none) == graph.has_reading()
     and @doubts == graph.doubts()
+    and @keeps_misfit == graph.keeps_misfit()
     and (@doubts > 0 or (keep_list_sizes(@best else []) and keep_list_sizes(@rival else [])))
     and (@rival is not none) == (graph.has_tie() or (graph.has_rival() and graph.doubts() == 0))
     and if @rival is some(rival) {
@@ -52,7 +55,7 @@ pub fn search(text: [u8], budget: Size) -> Findings {
 }
 
 fn no_reading(is_complete: Bool) -> Findings {
-  Findings { best: none, rival: none, doubts: 0, is_complete }
+  Findings { best: none, rival: none, doubts: 0, keeps_misfit: false, is_complete }
 }
 
 // Says whether the text opens something, and doesn't end with its closer. That's common, as when a
@@ -451,8 +454,19 @@ fn Graph.findings(self, is_complete: Bool) -> Findings {
     best: @corrections_on(best),
     rival: fork.map(id => @corrections_on(@path_to(finish, id))),
     doubts,
+    keeps_misfit: ids.any(id => has_a_misfit(@left_alone_before(id))),
     is_complete,
   }
+}
+
+// Returns the content of the string or payload that the cheapest step to this node left alone, and
+// is empty for any other step. Only such a string is opened and closed in one step.
+fn Graph.left_alone_before(self, id: NodeId) -> [u8] {
+  step = @nodes[id].step else return []
+  closing = step.closing else return []
+  if closing.opener != step.from { return [] }
+  start = @opening(closing.opener).end
+  @text[start..start + closing.actual]
 }
 
 // Returns the steps of the cheapest path, last first. It comes to `fork` by that node's rival step.

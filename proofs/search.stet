@@ -211,6 +211,13 @@ pub spec fn Graph.has_rival(self) -> Bool {
   any id in 0..@nodes.size { @passes(finish, id) and @nodes[id].rival is not none }
 }
 
+// Says whether the best path leaves alone a string or payload that holds a length which doesn't
+// fit.
+pub spec fn Graph.keeps_misfit(self) -> Bool {
+  finish = @finish_id() else return false
+  any id in 0..@nodes.size { @passes(finish, id) and has_a_misfit(@left_alone_before(id)) }
+}
+
 pub spec fn Graph.doubts(self) -> Int {
   finish = @finish_id() else return 0
   @nodes.get(finish)?.cost.doubts else 0
