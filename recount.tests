@@ -290,6 +290,53 @@ test "a length doesn't fit if its closer is outside the string that was left alo
     == ["doubtful", `a:2:{i:0;s:13:"x";i:1;s:1:"y";i:1;s:1:"z";}`]
 }
 
+fn string_of(content: Str) -> Text { "s:{content.size}:\"{content}\";" }
+
+test "each kind of length is tried, in a string, an enum case and a payload" {
+  (content, verdict) = each(
+    (`E:3:"A:b";`, "repaired"),
+    (`E:2:"A:b";`, "doubtful"),
+    (`O:1:"A":9:{`, "repaired"),
+    (`C:1:"A":1:{x}`, "repaired"),
+    (`C:2:"A":1:{x}`, "doubtful"),
+    (`C:1:"A":2:{x}`, "doubtful"),
+    (`s:1:"x"`, "doubtful"),
+    (`s:9223372036854775807:"x";`, "doubtful"),
+    (string_of(string_of(`s:3:"hello";`)), "doubtful"),
+  )
+
+  size = content.size
+  sample = each(string_of(content), "E:{size}:\"{content}\";", "C:1:\"A\":{size}:\{{content}}")
+  expect verdict_beside_stale_string(sample) == verdict
+}
+
+test "a key is looked into, and so is a payload whose class name is corrected" {
+  expect repair(`a:1:{s:12:"s:3:"hello";";s:1:"ab";}`) is :doubtful(_)
+  expect summary(`C:1:"AB":12:{s:3:"hello";}`) == ["doubtful", `C:2:"AB":12:{s:3:"hello";}`]
+}
+
+test "so is a string inside a nested one that needs no other correction" {
+  expect summary(`s:1:"s:12:"s:3:"hello";";";`) == ["doubtful", `s:20:"s:12:"s:3:"hello";";";`]
+  expect summary(`s:1:"s:12:"s:5:"hello";";";`) == ["repaired", `s:20:"s:12:"s:5:"hello";";";`]
+}
+
+test "what runs past the content's end isn't an opening, and nor is what's escaped" {
+  content = each("hours:12:", `O:9:"A":0:`, `{"v":"s:23:\"https://example.org\";"}`)
+  expect verdict_beside_stale_string(string_of(content)) == "repaired"
+}
+
+test "a stale length that lands on a later closer by chance still fits" {
+  expect verdict_beside_stale_string(string_of(`a:2:{i:0;s:13:"x";i:1;s:1:"y";}`)) == "repaired"
+}
+
+test "looking for a length that doesn't fit takes no steps" {
+  // The search takes six, one of which tries the first closer inside the string.
+  sample = string_of("|" + `s:3:"hello";`.repeat(each(1, 100)))
+  text = `a:1:{s:1:"ab";` + sample + "}"
+  expect summary(text, 5) == ["out_of_budget"]
+  expect summary(text, 6) == ["doubtful", `a:1:{s:2:"ab";` + sample + "}"]
+}
+
 test "serialized text that's escaped is only content" {
   content = `{"v":"s:23:\"https://example.org\";"}`
   expect summary("s:41:\"{content}\";") == ["repaired", "s:37:\"{content}\";"]

@@ -35,7 +35,23 @@ test "$(wc -c < "$work/damaged")" -ge 5000000
 "$work/demo" < "$work/damaged" 2> "$work/log" | cmp - "$work/meant"
 test "$(wc -l < "$work/log")" -eq 75600
 
-# Three times as much runs out, and nothing is written.
+# A stale length at the far end of 5 MB that's left alone gets a warning, and a right one doesn't.
+settings 25200 11 > "$work/inner"
+beside_stale_string() {
+  printf 'a:2:{i:0;s:%d:"ab";i:1;s:%d:"' "$1" "$(($(wc -c < "$work/inner") + 12))"
+  cat "$work/inner"
+  printf 's:%d:"hello";";}' "$2"
+}
+
+beside_stale_string 2 5 > "$work/meant"
+beside_stale_string 1 5 | "$work/demo" 2> "$work/log" | cmp - "$work/meant"
+status=0
+beside_stale_string 1 3 | "$work/demo" > "$work/output" 2> "$work/log" || status=$?
+test "$status" -eq 1
+test ! -s "$work/output"
+grep -q "is doubtful" "$work/log"
+
+# Three times as many stale settings run out, and nothing is written.
 settings 75000 15 > "$work/damaged"
 status=0
 "$work/demo" < "$work/damaged" > "$work/output" 2> "$work/log" || status=$?
