@@ -27,7 +27,7 @@ fn main() {
 | `:valid(reading)` | The text parsed strictly, and is unchanged. |
 | `:repaired(reading)` | Exactly one reading is without doubts. It only changes lengths, leaves none unread inside a stale string, and leaves alone no string that holds one which doesn't fit. |
 | `:ambiguous(first, other)` | Two or more readings are without doubts. `first` has the fewest corrections, but may not be the one that you meant. `other` is any one of the rest. |
-| `:doubtful(reading)` | One reading is best, but it has *doubts*: it changes a list's size, or leaves what looks like a value unread inside a stale string. Or a stale string has a length further inside it, as in an `ArrayObject` or in `url\|s:5:"hello";`, which isn't corrected. Or a string or payload is left alone, since it ends where its count says, but holds a length that doesn't fit, as in `s:12:"s:3:"hello";";`. Two replacements that cancel out can cause that. |
+| `:doubtful(reading)` | One reading is best, but it has *doubts*: it changes a list's size, or leaves what looks like a value unread inside a stale string. Or a stale string has a length further inside it, as in an `ArrayObject` or in `url\|s:5:"hello";`, which isn't corrected. Or a string or payload is left alone, since it ends where its count says, but holds a length that doesn't fit, as the value does in `a:1:{s:9:"k";s:12:"s:3:"hello";";}`. Two replacements that cancel out can cause that. |
 | `:tied(one, other)` | At least these two readings are best, with equal doubts and equally few corrections. |
 | `:out_of_budget(reading?)` | The search ran out of steps before it could tell which of those it is. It gives the best reading so far, unless that's too deep, but there seldom is one. |
 
