@@ -1,7 +1,8 @@
 # Notes
 
 ## Open questions
-None.
+1. Should `--` in a dump start a comment only before whitespace, as it does in MySQL? For now it always does, as the ticket says. So a row such as `(5--3,'x')` is misread, and the dump usually fails with an open row. mysqldump doesn't write such rows.
+2. MySQL also loads rows from an `INSERT` that has no `INTO`, has `VALUE`, `ROW(…)` or `SET`, stands inside `/*! … */`, or comes first after a byte order mark. Should those be read? For now they're passed over with no report, since the ticket doesn't give those forms.
 
 ## Rules that must always hold
 1. Valid text comes back unchanged, whatever the budget.
@@ -14,6 +15,12 @@ None.
 8. If a search and replace leaves my text invalid, and the text I meant has no doubts, I get that text or a warning, and never a different text called repaired. The exception is a string that's left alone, in which every stale length still fits by chance.
 9. A text is never called repaired while a string or payload that was left alone holds a length that doesn't fit.
 10. That warning changes no reading: I get the same text and the same corrections as without it.
+11. Loading a repaired dump gives the same tables, rows and fields as the old, except that each value reported as repaired holds its repaired text.
+12. The two dumps differ only in the listed counts, and repairing the new one changes nothing.
+13. Each value in a dump gets the answer that its content would get alone, with the whole budget to itself. The exception is one that would be `:repaired`, in which a count to be corrected is written with a backslash. That's `:doubtful`, with the same reading.
+14. A value with a warning or a failure stays byte for byte, and doesn't stop the others. Nothing but values is changed or reported.
+15. A dump in which a literal, a backtick, a `/*` comment or a row is never closed fails with the offset where that opens, and no dump comes back.
+16. Time grows in proportion to the dump, even one of 50 MB on a single line.
 
 ## Other rules
 - Only the quoted format is read: `s:5:"hello";`, and not SPEC.md's `s:5:hello`.
@@ -29,3 +36,13 @@ None.
 - A count may have leading zeros. An integer or a count that doesn't fit in 64 signed bits isn't read, and nor is PHP's obsolete `S:` string.
 - A float that's too large for 64 bits, such as `d:1e999;`, isn't read, and nor is a count with a sign. `INF` and `NAN` may have a sign.
 - A class name isn't empty, and holds no `"`, `;` or `}`.
+
+## Other rules for dumps
+- A table is a word, a name in backticks or a literal, or several of those joined by dots. A word is made of letters, digits, `_`, `$` and bytes above 127. A doubled backtick doesn't close a name, and a backslash in one is an ordinary byte.
+- Any words may stand before `INTO`. Only parenthesized lists and `PARTITION` may stand between the table and `VALUES`, so the `VALUES(v)` of `ON DUPLICATE KEY UPDATE` isn't a row. The rows end at the first one that no comma and row follow.
+- A list of columns or any other parenthesis that's left open isn't a failure, unless it's in a row.
+- `DELIMITER` means nothing, so an `INSERT` that follows a `;` in a stored procedure's body is read like any other.
+- Only an LF ends a `--` or `#` comment.
+- A first field is given with any word before it and any comment inside it, and may be empty.
+- Only a backslash among a count's own digits makes a value `:doubtful`. One before a colon beside the count doesn't.
+- The demo cuts a table or a first field at 1,000 bytes. With `--dump`, it also exits with 2 if it can't read its input or write all of its output.
