@@ -1,0 +1,25 @@
+test "a literal ends at its own quote, unless that's doubled or escaped" {
+  literal = each(`''`, `""`, `'a''b'`, `''''`, `'\''`, `'\\'`, `'"'`, `"'"`, `"a""\""`, "'a\nb'")
+  expect literal_size(literal) == literal.size
+  expect literal_size(literal + `,'x',"y"`) == literal.size
+}
+
+test "a literal that's never closed has no size" {
+  expect literal_size(each(`'`, `'a`, `'a"`, `'''`, `'a\'`, `'a\`, `'\\\'`, `"a""`)) is none
+}
+
+test "six escapes stand for control bytes" {
+  expect content_of(`'\0\b\n\r\t\Z'`) == [0, 8, 10, 13, 9, 26]
+}
+
+test "a backslash is kept before % and _, and dropped before any other byte" {
+  expect content_of(`'\%\_\\%\\\_'`) == `\%\_\%\\_`.bytes
+  expect content_of(`'\q\z\N\5\\n\'\"\é'`) == `qzN5\n'"é`.bytes
+}
+
+test "only a literal's own quote is doubled" {
+  expect content_of(`'a''b""c'`) == `a'b""c`.bytes
+  expect content_of(`"a''b""c"`) == `a''b"c`.bytes
+  expect content_of(`'\''''`) == `''`.bytes
+  expect content_of(`''`).is_empty()
+}
