@@ -1,0 +1,75 @@
+// Splits a MySQL dump into lexemes, and passes over the whitespace and comments between them.
+
+import ./literal { literal_size }
+
+// A :name stands in backticks. A :symbol is one byte that's no part of anything else.
+pub type Kind = word | name | literal | symbol(u8) | end_of_dump
+
+pub data Lexeme { kind: Kind, start: Size, end: Size }
+
+pub type Enclosure = literal | name | comment | row
+
+// Something opens at this byte of the dump, and is never closed.
+pub data Unclosed { what: Enclosure, offset: Size }
+
+Unclosed is Shown {
+  fn text(self) -> Text {
+    "the {@what.name} that opens at byte {@offset} is never closed"
+  }
+}
+
+// Returns the first lexeme at or after `from`.
+pub fn lexeme_from(dump: [u8], from: Size) -> Lexeme fails Unclosed {
+  require from <= dump.size
+
+  start = after_blanks(dump, from)
+  rest = dump[start..]
+  first = rest.first() else return Lexeme { kind: :end_of_dump, start, end: start }
+  if first is '\'' | '"' {
+    size = literal_size(rest) else fail Unclosed { what: :literal, offset: start }
+    Lexeme { kind: :literal, start, end: start + size }
+  } else if first == '`' {
+    size = name_size(rest) else fail Unclosed { what: :name, offset: start }
+    Lexeme { kind: :name, start, end: start + size }
+  } else if is_in_words(first) {
+    size = rest.find_where(byte => not is_in_words(byte)) else rest.size
+    Lexeme { kind: :word, start, end: start + size }
+  } else {
+    Lexeme { kind: :symbol(first), start, end: start + 1 }
+  }
+}
+
+fn is_in_words(byte: u8) -> Bool {
+  byte is 'a'..='z' | 'A'..='Z' | '0'..='9' | '_' | '$' | 128..=255
+}
+
+// A doubled backtick stands for one. Unlike a literal, a name has no other escapes.
+fn name_size(text: [u8]) -> Size? {
+  var at = 1
+  while at < text.size {
+    if text[at] == '`' and text.get(at + 1) != '`' { return at + 1 }
+    at += if text[at] == '`' { 2 } else { 1 }
+  }
+
+  none
+}
+
+// Returns where the whitespace and comments at `from` end.
+fn after_blanks(dump: [u8], from: Size) -> Size fails Unclosed {
+  var at = from
+  while at < dump.size {
+    rest = dump[at..]
+    if rest[0] is ' ' | 9..=13 {
+      at += 1
+    } else if rest.starts_with("--") or rest.starts_with("#") {
+      at += rest.find_or_end('\n')
+    } else if rest.starts_with("/*") {
+      inside = rest[2..].find_bytes("*/") else fail Unclosed { what: :comment, offset: at }
+      at += inside + 4
+    } else {
+      break
+    }
+  }
+
+  at
+}
