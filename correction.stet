@@ -16,11 +16,12 @@ pub data Correction {
 // Returns how many bytes longer the text is after this correction.
 pub fn Correction.growth(self) -> Int { "{@actual}".size - (@end - @start) }
 
-// Says whether the correction replaces a whole number between colons, by a different one.
+// Says whether the correction replaces a whole number between colons, by a different one. In a
+// dump, the second colon may be escaped.
 fn Correction.is_of_a_count(self, text: [u8]) -> Bool {
   0 < @start < @end < text.size
     and text[@start - 1] == ':'
-    and text[@end] == ':'
+    and (text[@end] == ':' or text[@end..].starts_with(`\:`))
     and text[@start..@end].all(byte => byte.is_digit())
     and text[@start..@end].parse_digits(10) == @stated
     and @actual != @stated

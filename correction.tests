@@ -19,6 +19,11 @@ test "a correction has to be of a whole count, and has to change it" {
   expect not are_of_counts(sample, [length_at(7, 99, 10, 3)])
 }
 
+test "the colons beside a count may be escaped, but its digits may not" {
+  expect are_of_counts(`s\:1\:"ab";`, [length_at(3, 4, 1, 2)])
+  expect not are_of_counts(`s:1\2:"ab";`, [length_at(2, 3, 1, 2)])
+}
+
 test "corrections have to be in order, with none repeated" {
   first = length_at(7, 9, 10, 3)
   expect not are_of_counts(sample, [length_at(18, 19, 9, 11), first])

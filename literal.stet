@@ -1,5 +1,7 @@
 // Reads MySQL's quoted literals. A literal is given as it's written, with both of its quotes.
 
+import ./correction { Correction }
+
 // Returns the size of the literal that the text begins with, or none if it's never closed.
 pub fn literal_size(text: [u8]) -> Size? {
   require not text.is_empty()
@@ -24,6 +26,22 @@ pub fn content_of(literal: [u8]) -> List<u8> {
   }
 
   content
+}
+
+// Moves corrections from their places in the content to their places in the literal. Returns none
+// if one of their counts is written with a backslash, since that escape couldn't be kept.
+pub fn as_written(literal: [u8], corrections: [Correction]) -> List<Correction>? {
+  var written = List<Correction>(), at = 1, content_read = 0
+  for each in corrections {
+    for _ in content_read..each.start { at = byte_at(literal, at).1 }
+    end = at + (each.end - each.start)
+    if literal[at..end].has('\\') { return none }
+    written.push(Correction { ..each, start: at, end })
+    at = end
+    content_read = each.end
+  }
+
+  written
 }
 
 // Returns the byte of content that's written at `at`, and where the next one is. `\%` and `\_`

@@ -23,3 +23,19 @@ test "only a literal's own quote is doubled" {
   expect content_of(`'\''''`) == `''`.bytes
   expect content_of(`''`).is_empty()
 }
+
+fn length_at(start: Size, end: Size) -> Correction {
+  Correction { kind: :string_length, start, end, stated: 0, actual: 1, nesting: 0 }
+}
+
+test "a correction moves past each escape before it" {
+  literal = `'\n''\%\:12\:\"\\:3:'`
+  expect content_of(literal) == "\n'\\%:12:\"\\:3:".bytes
+  expect as_written(literal, [length_at(5, 7), length_at(11, 12)])
+    == some([length_at(9, 11), length_at(18, 19)])
+}
+
+test "a count with a backslash before any of its digits can't be corrected" {
+  expect as_written(each(`':\123:'`, `':1\23:'`, `':12\3:'`), [length_at(1, 4)]) is none
+  expect as_written(`':\1:2:'`, [length_at(3, 4)]) == some([length_at(5, 6)])
+}
