@@ -2,6 +2,8 @@
 
 pub module
 
+part dump
+
 import ./audit { are_read_as_counts }
 import ./correction {
   are_in_openings, are_of_counts, bury_a_length, corrected, differs_only_by, keep_list_sizes,

@@ -1,0 +1,145 @@
+// Repairs dumps that are written out by hand.
+
+import recount { DumpEntry, DumpRepair, Unclosed, Verdict, repair, repair_dump }
+
+fn changes(answer: DumpRepair) -> List<(Int, Int, Int)> {
+  answer.corrections.map(each => (each.start, each.end, each.actual))
+}
+
+fn places(answer: DumpRepair) -> List<(Int, Int, Text, Text)> {
+  answer.entries.map(each => {
+    (each.offset, each.line, each.table.utf8_lossy(), each.first_field.utf8_lossy())
+  })
+}
+
+fn verdicts(answer: DumpRepair) -> List<Verdict> { answer.entries.map(each => each.verdict) }
+
+test "a stale value is repaired in place, and a valid one is counted" {
+  dump = "INSERT INTO `wp_options` VALUES "
+    + `(7,'home','a:1:{s:4:\"home\";s:8:\"new.example\";}'),(8,'none','a:0:{}');`
+  answer = repair_dump(dump)
+  expect answer.dump == dump.replace("s:8:", "s:11:").bytes
+  expect changes(answer) == [(63, 64, 11)] and answer.valid == 1
+  expect places(answer) == [(42, 1, "`wp_options`", "7")] and verdicts(answer) == [:repaired]
+}
+
+test "counts measure the unescaped content, and the escapes stay" {
+  first = `insert into t values (1,'s:8:"a\r\n\0\\\'''b";'),`
+  dump = first + `(2,'s:1:"5\%\q";'),(3,_binary "s:1:""ab"";")`
+  answer = repair_dump(dump)
+  expect answer.dump.utf8_lossy() == first + `(2,'s:4:"5\%\q";'),(3,_binary "s:2:""ab"";")`
+  expect changes(answer) == [(55, 56, 4), (82, 83, 2)] and answer.valid == 1
+  expect places(answer) == [(52, 1, "t", "2"), (79, 1, "t", "3")]
+  expect verdicts(answer) == [:repaired, :repaired]
+}
+
+test "a nested count is corrected too" {
+  answer = repair_dump(`REPLACE INTO db.t VALUES ('k','s:12:\"s:5:\"goodbye\";\";');`)
+  expect answer.dump == `REPLACE INTO db.t VALUES ('k','s:14:\"s:7:\"goodbye\";\";');`.bytes
+  expect changes(answer) == [(33, 35, 14), (40, 41, 7)]
+  expect answer.corrections.map(each => (each.stated, each.nesting)) == [(12, 0), (5, 1)]
+  expect places(answer) == [(30, 1, "db.t", "'k'")]
+}
+
+test "nothing but values is changed or reported" {
+  no_values = [
+    `-- it's a dump`,
+    `# INSERT INTO t VALUES (1,'s:1:"ab";');`,
+    `/* ' */ UPDATE t SET v = 's:1:"ab";';`,
+    "INSERT INTO `it's` VALUES " + `(1,CONCAT('s:1:"ab";',''),'see s:1:"ab";','i:5;',NULL);`,
+  ].join("\n")
+  dump = each(no_values, "")
+  answer = repair_dump(dump)
+  expect answer.dump == dump.bytes
+  expect answer.corrections.is_empty() and answer.valid == 0 and answer.entries.is_empty()
+}
+
+test "a warning or a failure leaves its value alone, and doesn't stop the others" {
+  dump = [
+    `INSERT IGNORE INTO t (id, v) VALUES`,
+    `( 1, 'a:2:{i:0;N;}'),`,
+    `( 2, 'a:1:{i:0;s:5:"he'),`,
+    `( 3, 's:1:"a);b";');`,
+  ].join("\n")
+  answer = repair_dump(dump)
+  expect answer.dump == dump.replace("s:1:", "s:4:").bytes and changes(answer) == [(92, 93, 4)]
+  expect places(answer) == [(41, 2, "t", "1"), (63, 3, "t", "2"), (89, 4, "t", "3")]
+  expect verdicts(answer) is [:doubtful(reading), :unrepairable, :repaired]
+    and reading.text == `a:1:{i:0;N;}`.bytes
+}
+
+test "a budget of 0 repairs nothing, and is enough for a valid value" {
+  dump = `INSERT INTO t VALUES (1,'s:1:"ab";'),(2,'s:2:"ab";');`
+  answer = repair_dump(dump, budget: 0)
+  expect answer.dump == dump.bytes and answer.corrections.is_empty() and answer.valid == 1
+  expect places(answer) == [(24, 1, "t", "1")] and verdicts(answer) == [:out_of_budget(none)]
+}
+
+test "each value has the whole budget to itself" {
+  var least = 0
+  while repair(`s:1:"ab";`, least) is not :repaired(_) { least += 1 }
+  dump = "INSERT INTO t VALUES " + List.filled(1_000, `(1,'s:1:"ab";')`).join(",")
+  answer = repair_dump(dump, least)
+  expect answer.dump == dump.replace("s:1:", "s:2:").bytes
+  expect verdicts(answer) == List.filled(1_000, Verdict.repaired)
+  expect verdicts(repair_dump(dump, least - 1)).count(each => each is :out_of_budget(_)) == 1_000
+}
+
+test "a stale count that's written with a backslash is doubtful" {
+  dump = `INSERT INTO t VALUES (1,'s:\5:"";');`
+  answer = repair_dump(dump)
+  expect answer.dump == dump.bytes and answer.corrections.is_empty()
+  expect places(answer) == [(24, 1, "t", "1")]
+  :repaired(reading) = repair(`s:5:"";`) else panic("not repaired")
+  expect verdicts(answer) == [:doubtful(reading)] and reading.text == `s:0:"";`.bytes
+}
+
+test "one stale count with a backslash keeps all of its value's counts as they are" {
+  dump = `INSERT INTO t VALUES (1,'a:1:{s:9:"k";s:1\2:"v";}');`
+  answer = repair_dump(dump)
+  expect answer.dump == dump.bytes and verdicts(answer) is [:doubtful(_)]
+}
+
+test "a backslash beside a stale count, or in a right one, doesn't stop a repair" {
+  expect repair_dump(`INSERT INTO t VALUES (1,'a:\1:{s:\1:"k";\s\:10\:\"v\";}');`).dump
+    == `INSERT INTO t VALUES (1,'a:\1:{s:\1:"k";\s\:1\:\"v\";}');`.bytes
+}
+
+test "a dump that's cut short fails where its literal or its row opens" {
+  expect repair_dump(`INSERT INTO t VALUES (1,'s:1:"ab";'),(2,'s:1:`) fails Unclosed {
+    what: :literal,
+    offset: 40,
+  }
+
+  expect repair_dump(`INSERT INTO t VALUES (1,'s:1:"ab";'),(2;`) fails Unclosed {
+    what: :row,
+    offset: 37,
+  }
+}
+
+test "a tie, an ambiguity and a value that's too deep are reported as they would be alone" {
+  tied = `a:2:{i:0;s:2:"a";i:1;s:2:"b";i:2;s:2:"c";}`
+  ambiguous = `a:2:{i:0;s:118:"a:2:{s:4:"home";s:34:"https://shop.example";`
+    + `s:4:"logo";s:40:"https://shop.example/a.png";}";`
+    + `i:1;s:33:"a:2:{i:0;s:2:"on";i:1;s:3:"off";}";}`
+  deep = `a:1:{i:0;`.repeat(4_097) + "N;" + "}".repeat(4_097)
+  dump = "INSERT INTO t VALUES ('{tied}','{ambiguous}','{deep}');"
+  answer = repair_dump(dump)
+  expect answer.dump == dump.bytes
+  expect verdicts(answer) is [:tied(one, other), :ambiguous(first, second), :too_deep]
+    and repair(tied) == :tied(one, other)
+    and repair(ambiguous) == :ambiguous(first, second)
+}
+
+test "lines are counted by LF bytes, wherever those stand" {
+  dump = "/*\n*/\r\nINSERT INTO t VALUES\r('\\n','s:1:\"\n\";',\n's:0:\"\n\";','s:0:\"a\";')"
+  expect repair_dump(dump).entries.map(each => each.line) == [5, 6]
+}
+
+test "bytes that aren't UTF-8 are kept" {
+  dump = concat(["INSERT INTO t", [0xe9], " VALUES ('", [0xff, 0], `','s:5:"caf`, [0xe9], `";')`])
+  answer = repair_dump(dump)
+  expect answer.dump == dump.replace("s:5:", "s:4:")
+  expect answer.entries[0].table == ['t', 0xe9]
+  expect answer.entries[0].first_field == ['\'', 0xff, 0, '\'']
+}
