@@ -1,0 +1,160 @@
+// Draws dumps, damages them, and checks each answer against the model and by loading both dumps.
+
+import random { Rng }
+import recount { DumpRepair, Unclosed, repair, repair_dump }
+import ./dump_model { model_repair, pieces_of }
+import ./settings { Setting, crowded_setting, written }
+
+// It's small because a search that ends in a warning can be long.
+const budget = 150
+
+fn one_of(edit rng: Rng, choices: [Text]) -> Text { choices[rng.below(choices.size)] }
+
+fn blank(edit rng: Rng) -> Text {
+  if rng.below(4) > 0 { return " " }
+  one_of(edit rng, ["\n", "\r\n\t", "-- it's;\n", "#\")\n", "/*',\n`*/"])
+}
+
+fn some_content(edit rng: Rng) -> Text {
+  if rng.below(5) == 0 {
+    return one_of(edit rng, ["", "i:5;", `a:2:{i:0;N;}`, `a:1:{i:0;s:5:"he`, `O:2:"A":0:{}`, "E:1"])
+  }
+
+  bytes = "z'\"\\%_;),`#-/*nZ0\n\r\t".bytes + [0, 8, 26]
+  name = List.filled_by(rng.below(12), _ => bytes[rng.below(bytes.size)]).utf8_lossy()
+  written(crowded_setting(edit rng, rng.below(3)), "Q".repeat(rng.below(12)), name)
+}
+
+// Writes the content as a literal, and draws one of the ways to write each byte.
+fn some_literal(edit rng: Rng, content: Str) -> Text {
+  quote = one_of(edit rng, ["'", `"`])
+  var literal = copy quote
+  for at, byte in content.bytes {
+    plain = "{Char(byte)}"
+    var ways: List<Text> = [plain]
+    if plain == quote {
+      ways = [quote + quote, `\` + quote]
+    } else if byte == '\\' {
+      ways = [`\\`, if content.get(at + 1) is some('%' | '_') { `\` } else { `\\` }]
+    } else if [u8(0), 8, 10, 13, 9, 26].find(byte) is some(control) {
+      ways.push(`\` + "0bnrtZ"[control..control + 1])
+    } else if not "0bnrtZ%_".has(byte) and rng.below(8) == 0 {
+      ways.push(`\` + plain)
+    }
+
+    literal.add(one_of(edit rng, ways))
+  }
+
+  literal + quote
+}
+
+// Joins the parts with blanks, and puts the literal of a drawn content in place of each @.
+fn spaced(edit rng: Rng, parts: Str) -> Text {
+  var text = blank(edit rng)
+  for part in parts.words() {
+    text.add(if part == "@" { some_literal(edit rng, some_content(edit rng)) } else { part })
+    text.add(blank(edit rng))
+  }
+
+  text
+}
+
+fn some_row(edit rng: Rng) -> Text {
+  fields: List<Text> = ["@", "@", "@", "_binary @", "-7", "NULL", "f ( 1 , @ )", "@ @", "a b @", ""]
+  "( " + List.filled_by(1 + rng.below(3), _ => one_of(edit rng, fields)).join(" , ") + " )"
+}
+
+fn some_statement(edit rng: Rng) -> Text {
+  parts = [
+    one_of(edit rng, ["INSERT INTO", "insert ignore into", "Replace Into", "SELECT 1 INTO"]),
+    one_of(edit rng, ["t", "`it's;`", "db . `a``b`", `"t"`]),
+    one_of(edit rng, ["VALUES", "values", "( id , `v` ) VALUES", "PARTITION ( p ) VALUES"]),
+    List.filled_by(1 + rng.below(3), _ => some_row(edit rng)).join(" , "),
+    one_of(edit rng, ["", "", "ON DUPLICATE KEY UPDATE v = VALUES ( @ ) , w = ( @ )"]),
+  ]
+  spaced(edit rng, parts.join(" "))
+}
+
+fn some_dump(edit rng: Rng) -> Text {
+  List.filled_by(1 + rng.below(3), _ => some_statement(edit rng)).join(";")
+}
+
+// The new dump has the old one's pieces, but for the text of each repaired value, and is finished.
+fn expect_harmless(dump: [u8], answer: DumpRepair) {
+  expected = pieces_of(dump).map(piece => {
+    if answer.entries.any(each => each.offset == piece.start and each.verdict is :repaired) {
+      :repaired(reading) = repair(piece.text, budget) else panic("it isn't repaired alone")
+      (piece.sort, reading.text)
+    } else {
+      (piece.sort, piece.text)
+    }
+  })
+
+  expect pieces_of(answer.dump).map(piece => (piece.sort, piece.text)) == expected
+
+  again = repair_dump(answer.dump, budget)
+  expect again.dump == answer.dump and again.corrections.is_empty()
+  expect again.valid == answer.valid + answer.entries.count(each => each.verdict is :repaired)
+  expect again.entries.map(each => each.verdict)
+    == answer.entries.map(each => each.verdict).filter(verdict => verdict is not :repaired)
+}
+
+// Returns how many values were repaired, or none if the dump was rightly refused.
+fn checked_repairs(dump: [u8]) -> Int? {
+  expected = model_repair(dump, budget) catch Unclosed(problem) {
+    expect repair_dump(dump, budget) fails Unclosed(given) and given == problem
+    return none
+  }
+
+  answer = repair_dump(dump, budget)
+  expect answer == expected
+  expect_harmless(dump, answer)
+  answer.entries.count(each => each.verdict is :repaired)
+}
+
+test "a literal holds the content that it was written from" {
+  var rng = random.new(1)
+  for _ in 0..2_000 {
+    content = some_content(edit rng)
+    expect pieces_of(some_literal(edit rng, content)) is [piece] and piece.text == content.bytes
+  }
+}
+
+test "a dump gets the model's answer, and loads as it did but for its repaired values" {
+  var rng = random.new(2), repairs = 0
+  for _ in 0..2_000 {
+    repairs += checked_repairs(some_dump(edit rng)) else panic("it's refused")
+  }
+
+  expect repairs >= 2_000
+}
+
+test "so does a dump that's cut short, or has lost or gained some syntax" {
+  var rng = random.new(3), repairs = 0, refusals = 0
+  syntax: List<Text> = ["", "", "'", `"`, "`", `\`, "(", ")", ",", ";", ".", "#", "--", "/*", "x"]
+  for _ in 0..4_000 {
+    dump = some_dump(edit rng)
+    start = rng.below(dump.size)
+    end = if rng.below(8) == 0 { dump.size } else { start + rng.below(2) }
+    match checked_repairs(dump[..start] + one_of(edit rng, syntax) + dump[end..]) {
+      some(count) => repairs += count
+      none => refusals += 1
+    }
+  }
+
+  expect repairs >= 2_000 and refusals >= 500
+}
+
+test "so does every short run of syntax, wherever in a statement it stands" {
+  syntax: List<Text> = ["", "(", ")", ",", ";", ".", " x ", "'", "#", " VALUES ", ` 's:1:"ab";' `]
+  head = each("INSERT ", "INSERT INTO ", "INSERT INTO t", "INSERT INTO t VALUES(")
+  for a in syntax {
+    for b in syntax {
+      for c in syntax {
+        for tail in ["", ")", ` VALUES ('s:1:"ab";')`] {
+          _ = checked_repairs(head + a + b + c + tail)
+        }
+      }
+    }
+  }
+}
