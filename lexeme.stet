@@ -13,7 +13,7 @@ pub type Enclosure = literal | name | comment | row
 pub data Unclosed { what: Enclosure, offset: Size }
 
 Unclosed is Shown {
-  fn text(self) -> Text {
+  fn text(self) -> LogLine {
     "the {@what.name} that opens at byte {@offset} is never closed"
   }
 }

@@ -1,8 +1,9 @@
 // Repairs the serialized text on standard input. It writes the result to standard output only if
-// it's sure of it, and otherwise says why not and exits with 1.
+// it's sure of it, and otherwise says why not and exits with 1. With --dump, it repairs a MySQL
+// dump instead.
 
 import io
-import recount { Reading }
+import recount { DumpEntry, Reading, Verdict }
 
 fn write(reading: Reading) {
   for each in reading.corrections {
@@ -12,7 +13,54 @@ fn write(reading: Reading) {
   io.write_stdout(reading.text)
 }
 
+table damage(verdict: Verdict) -> Str? {
+  :repaired         => none
+  :ambiguous(_, _)  => "ambiguous"
+  :doubtful(_)      => "doubtful"
+  :tied(_, _)       => "tied"
+  :out_of_budget(_) => "out_of_budget"
+  :unrepairable     => "unrepairable"
+  :too_deep         => "too_deep"
+}
+
+// The log cuts a text at 1,000 bytes, and marks the cut. Converting all of a long one for each
+// value in its row would take quadratic time.
+fn for_log(written: [u8]) -> Text { written.first_items(1_001).utf8_lossy() }
+
+fn log_damage(entry: DumpEntry, why: Str) {
+  (table, field) = (for_log(entry.table), for_log(entry.first_field))
+  Log.line("line {entry.line}, byte {entry.offset}, table {table}, first field {field}: {why}")
+}
+
+// Returns how many values are left damaged.
+fn write_repaired_dump() -> Size {
+  dump = io.read_stdin()
+  answer = recount.repair_dump(dump)
+  io.write_stdout(answer.dump)
+
+  var left = 0
+  for entry in answer.entries {
+    if damage(entry.verdict) is some(why) {
+      log_damage(entry, why)
+      left += 1
+    }
+  }
+
+  Log.line("{answer.valid} valid, {answer.entries.size - left} repaired, {left} left")
+  left
+}
+
 fn main() -> u8 {
+  if Env.args().has("--dump") {
+    // A failure to read or write is caught too, since exit code 1 says that the dump is whole.
+    left = write_repaired_dump() catch problem {
+      Log.line("{problem}")
+      return 2
+    }
+
+    return if left == 0 { 0 } else { 1 }
+  }
+
   match recount.repair(io.read_stdin()) {
     :valid(reading) | :repaired(reading) => {
       write(reading)

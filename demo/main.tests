@@ -1,9 +1,12 @@
-import system { FakeLog, FakeStdin, FakeStdout }
+import system { FakeEnv, FakeLog, FakeStdin, FakeStdout }
 
 // Returns the exit code, the output and the log.
-fn run(input: Str) -> (u8, Text, List<Text>) {
+fn run(input: Str, arguments: [Text] = []) -> (u8, Text, List<Text>) {
   var stdout = FakeStdout.new(), log = FakeLog.new()
-  code = with Stdin = FakeStdin.new(input), Stdout = edit stdout, Log = edit log { main() }
+  code = with Env = FakeEnv { arguments }, Stdin = FakeStdin.new(input) {
+    with Stdout = edit stdout, Log = edit log { main() }
+  }
+
   (code, stdout.out.utf8_lossy(), log.lines)
 }
 
@@ -20,4 +23,41 @@ test "nothing is written for a text that can be read in more than one way" {
     + `s:4:"logo";s:40:"https://shop.example/a.png";}";`
     + `i:1;s:33:"a:2:{i:0;s:2:"on";i:1;s:3:"off";}";}`
   expect run(text) == (1, "", ["the text can be read in more than one way"])
+}
+
+test "a dump with nothing left damaged exits with 0" {
+  dump = `INSERT INTO t VALUES (1,'s:1:"ab";'),(2,'a:0:{}'),(3,'s:0:"";');`
+  expect run(dump, ["--dump"]) == (0, dump.replace("s:1:", "s:2:"), ["2 valid, 1 repaired, 0 left"])
+  expect run("", ["--dump"]) == (0, "", ["0 valid, 0 repaired, 0 left"])
+}
+
+test "a dump with values left damaged is written, with a line for each, and exits with 1" {
+  dump = [
+    `INSERT IGNORE INTO t (id, v) VALUES`,
+    `( 1, 'a:2:{i:0;N;}'),`,
+    `( 2, 'a:1:{i:0;s:5:"he'),`,
+    `( 3, 's:1:"a);b";');`,
+  ].join("\n")
+  expect run(dump, ["--dump"])
+    == (
+      1,
+      dump.replace("s:1:", "s:4:"),
+      [
+        "line 2, byte 41, table t, first field 1: doubtful",
+        "line 3, byte 63, table t, first field 2: unrepairable",
+        "0 valid, 1 repaired, 2 left",
+      ],
+    )
+}
+
+test "a first field can't break its line of the log" {
+  (_, _, log) = run("INSERT INTO `t` VALUES ('a\nb','a:1:\{');", ["--dump"])
+  expect log[0] == "line 2, byte 30, table \"`t`\", first field \"'a\\x0ab'\": unrepairable"
+}
+
+test "a dump that's cut short isn't written, and exits with 2" {
+  expect run(`INSERT INTO t VALUES (1,'s:1:"ab";'),(2,'s:1:`, ["--dump"])
+    == (2, "", ["the literal that opens at byte 40 is never closed"])
+  expect run(`INSERT INTO t VALUES (1,'s:1:"ab";'),(2;`, ["--dump"])
+    == (2, "", ["the row that opens at byte 37 is never closed"])
 }
