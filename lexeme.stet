@@ -1,11 +1,16 @@
 // Splits a MySQL dump into lexemes, and passes over the whitespace and comments between them.
 
-import ./literal { literal_size }
+import ./literal { is_quoted, literal_size }
 
 // A :name stands in backticks. A :symbol is one byte that's no part of anything else.
 pub type Kind = word | name | literal | symbol(u8) | end_of_dump
 
 pub data Lexeme { kind: Kind, start: Size, end: Size }
+
+pub spec fn Lexeme.is_in(self, dump: [u8]) -> Bool {
+  if @kind is :end_of_dump { return @start == @end == dump.size }
+  @start < @end <= dump.size and (@kind is not :literal or is_quoted(dump[@start..@end]))
+}
 
 pub type Enclosure = literal | name | comment | row
 
@@ -20,7 +25,8 @@ Unclosed is Shown {
 
 // Returns the first lexeme at or after `from`.
 pub fn lexeme_from(dump: [u8], from: Size) -> Lexeme fails Unclosed {
-  require from <= dump.size
+  proved require from <= dump.size
+  claim if succeeds { from <= result.start and result.is_in(dump) }
 
   start = after_blanks(dump, from)
   rest = dump[start..]

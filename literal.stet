@@ -4,7 +4,8 @@ import ./correction { Correction }
 
 // Returns the size of the literal that the text begins with, or none if it's never closed.
 pub fn literal_size(text: [u8]) -> Size? {
-  require not text.is_empty()
+  proved require text.first() is some('\'' | '"')
+  claim if result is some(size) { size <= text.size and is_quoted(text[..size]) }
 
   quote = text[0]
   var at = 1
@@ -18,8 +19,13 @@ pub fn literal_size(text: [u8]) -> Size? {
 
 // Returns the bytes that the literal stands for.
 pub fn content_of(literal: [u8]) -> List<u8> {
+  require is_quoted(literal)
+  claim result == content_from(literal, 1)
+
   var content = List<u8>(), at = 1
   while at < literal.size - 1 {
+    invariant at >= 1 and content + content_from(literal, at) == content_from(literal, 1)
+
     (byte, next) = byte_at(literal, at)
     content.push(byte)
     at = next
@@ -62,5 +68,36 @@ fn escaped_by(letter: u8) -> u8 {
     't' => 9
     'Z' => 26
     else => letter
+  }
+}
+
+pub fn is_quoted(text: [u8]) -> Bool {
+  text.size >= 2 and text[0] is '\'' | '"' and text[text.size - 1] == text[0]
+}
+
+// What the literal stands for, from `at` up to its closing quote.
+spec fn content_from(literal: [u8], at: Int) -> [u8] {
+  decreases literal.size - at
+
+  if not 0 < at < literal.size - 1 { return [] }
+  if literal[at] == '\\' {
+    return escape(literal[at + 1]) + content_from(literal, at + 2)
+  }
+
+  if literal[at] == literal[0] { return [literal[0]] + content_from(literal, at + 2) }
+  [literal[at]] + content_from(literal, at + 1)
+}
+
+// What a backslash and this byte stand for.
+spec fn escape(byte: u8) -> [u8] {
+  match byte {
+    '0' => [0]
+    'b' => [8]
+    'n' => [10]
+    'r' => [13]
+    't' => [9]
+    'Z' => [26]
+    '%' | '_' => ['\\', byte]
+    else => [byte]
   }
 }

@@ -1,7 +1,7 @@
 // Finds the values in the rows of a MySQL dump.
 
 import ./lexeme { Kind, Lexeme, Unclosed, lexeme_from }
-import ./literal { content_of }
+import ./literal { content_of, is_quoted }
 import ./token { token_at }
 
 pub data Span { start: Size, end: Size }
@@ -9,13 +9,28 @@ pub data Span { start: Size, end: Size }
 // Where a value's literal, its table and the first field of its row are written in the dump.
 pub data Place { literal: Span, table: Span, first_field: Span }
 
-// Returns the places in the order of the dump.
+spec fn Span.is_in(self, dump: [u8]) -> Bool { @start <= @end <= dump.size }
+
+pub spec fn are_in_order_in(dump: [u8], places: [Place]) -> Bool {
+  (every place in places {
+    place.table.is_in(dump)
+      and place.first_field.is_in(dump)
+      and place.literal.is_in(dump)
+      and is_quoted(dump[place.literal.start..place.literal.end])
+  }) and every i in 1..places.size { places[i - 1].literal.end <= places[i].literal.start }
+}
+
 pub fn find_values(dump: [u8]) -> List<Place> fails Unclosed {
+  claim never panics
+  claim terminates
+  claim if succeeds { are_in_order_in(dump, result) }
+
   var reader = Reader { dump, next: lexeme_from(dump, 0) }
   while reader.next.kind is not :end_of_dump {
+    decreases dump.size - reader.next.start
+
     reader.read_insert()
-    while not reader.is_at_statement_end() { reader.advance() }
-    reader.advance()
+    reader.finish_statement()
   }
 
   // This waits for the dump's end, since a literal, a name or a comment that's open comes first.
@@ -31,8 +46,16 @@ type Reader {
   places: List<Place> = [],
   first_open_row: Size? = none,
 }
+  claim @read_to <= @next.start and @next.is_in(@dump)
+  claim are_in_order_in(@dump, @places)
+  claim every place in @places { place.literal.end <= @read_to }
+  claim every method {
+    @dump == old @dump and @read_to >= old @read_to and @next.start >= old @next.start
+  }
 
 fn Reader.advance(edit self) {
+  claim if succeeds { @read_to == old @next.end }
+
   following = lexeme_from(@dump, @next.end)
   @read_to = @next.end
   @next = following
@@ -50,31 +73,59 @@ fn Reader.eat_keyword(edit self, keyword: Str) -> Bool {
 
 fn Reader.is_at_statement_end(self) -> Bool { @next.kind is :symbol(';') | :end_of_dump }
 
+fn Reader.finish_statement(edit self) {
+  claim if succeeds {
+    @next.start > old @next.start or old @next.kind is :end_of_dump
+  }
+
+  while not @is_at_statement_end() {
+    decreases @dump.size - @next.start
+
+    @advance()
+  }
+
+  @advance()
+}
+
 // Returns what has been read since a lexeme that began at `start`.
 fn Reader.span_from(self, start: Size) -> Span { Span { start, end: max(start, @read_to) } }
 
 // Reads a statement up to the end of its rows, or until it's clear that it has none.
 fn Reader.read_insert(edit self) {
-  if not (@eat_keyword("INSERT") or @eat_keyword("REPLACE")) { return }
-  while not @eat_keyword("INTO") {
-    if not @eat(:word) { return }
-  }
-
+  if not @read_through_into() { return }
   table = @read_table() else return
-  while not @eat_keyword("VALUES") {
-    if not (@eat_keyword("PARTITION") or @skip_list()) { return }
+  if @read_through_values() { @read_rows(table) }
+}
+
+fn Reader.read_through_into(edit self) -> Bool {
+  if not (@eat_keyword("INSERT") or @eat_keyword("REPLACE")) { return false }
+  while not @eat_keyword("INTO") {
+    decreases @dump.size - @next.start
+
+    if not @eat(:word) { return false }
   }
 
-  while @next.kind == :symbol('(') {
-    @read_row(table)
-    if not @eat(:symbol(',')) { return }
+  true
+}
+
+fn Reader.read_through_values(edit self) -> Bool {
+  while not @eat_keyword("VALUES") {
+    decreases @dump.size - @next.start
+
+    if not (@eat_keyword("PARTITION") or @skip_list()) { return false }
   }
+
+  true
 }
 
 // A table may be in quotes, as it is under ANSI_QUOTES.
 fn Reader.read_table(edit self) -> Span? {
+  claim if succeeds and result is some(table) { table.is_in(@dump) }
+
   start = @next.start
   while @eat(:word) or @eat(:name) or @eat(:literal) {
+    decreases @dump.size - @next.start
+
     if not @eat(:symbol('.')) { return @span_from(start) }
   }
 
@@ -85,17 +136,39 @@ fn Reader.read_table(edit self) -> Span? {
 fn Reader.skip_list(edit self) -> Bool {
   if not @eat(:symbol('(')) { return false }
   @finish_field()
-  while @eat(:symbol(',')) { @finish_field() }
+  while @eat(:symbol(',')) {
+    decreases @dump.size - @next.start
+
+    @finish_field()
+  }
+
   @eat(:symbol(')'))
 }
 
+fn Reader.read_rows(edit self, table: Span) {
+  proved require table.is_in(@dump)
+
+  while @next.kind == :symbol('(') {
+    decreases @dump.size - @next.start
+
+    @read_row(table)
+    if not @eat(:symbol(',')) { return }
+  }
+}
+
 fn Reader.read_row(edit self, table: Span) {
+  proved require table.is_in(@dump)
+
   opening = @next.start
   @advance()
   start = @next.start
   var value = @read_field()
   first_field = @span_from(start)
   loop {
+    invariant table.is_in(@dump) and first_field.is_in(@dump)
+    invariant if value is some(literal) { @can_add(literal) }
+    decreases @dump.size - @next.start
+
     if value is some(literal) { @places.push(Place { literal, table, first_field }) }
     if not @eat(:symbol(',')) { break }
     value = @read_field()
@@ -104,8 +177,17 @@ fn Reader.read_row(edit self, table: Span) {
   if not @eat(:symbol(')')) and @first_open_row is none { @first_open_row = opening }
 }
 
+// Says that a literal has been read here, after all the values that were found.
+spec fn Reader.can_add(self, literal: Span) -> Bool {
+  literal.start <= literal.end <= @read_to
+    and is_quoted(@dump[literal.start..literal.end])
+    and every place in @places { place.literal.end <= literal.start }
+}
+
 // Returns the field's literal, if the field is a value.
 fn Reader.read_field(edit self) -> Span? {
+  claim if succeeds and result is some(literal) { @can_add(literal) }
+
   _ = @eat(:word)
   Lexeme { start, end, .. } = @next
   is_whole_field = @eat(:literal) and @next.kind is :symbol(',' | ')')
@@ -123,6 +205,9 @@ fn states_a_count(content: [u8]) -> Bool { token_at(content, 0)?.count() is not 
 fn Reader.finish_field(edit self) {
   var depth = 0
   while not @is_at_statement_end() {
+    invariant 0 <= depth <= @next.start
+    decreases @dump.size - @next.start
+
     match @next.kind {
       :symbol(',' | ')') if depth == 0 => return
       :symbol('(') => depth += 1

@@ -5,16 +5,21 @@ import recount { Correction, DumpEntry, DumpRepair, Enclosure, Unclosed, Verdict
 
 pub type Sort = word | name | literal | symbol
 
-// `text` is a literal's content, and anything else as it's written. Each byte of a literal's content
-// has the place in `sources` where it starts in the dump, and the closing quote's place follows.
+// `text` is a literal's content, and anything else as it's written. Each byte of a literal's
+// content has the place in `sources` where it starts in the dump, and the closing quote's place
+// follows.
 pub data Piece { sort: Sort, start: Size, end: Size, text: List<u8>, sources: List<Int> = [] }
 
 fn Piece.says(self, text: Str) -> Bool { @sort != :literal and @text.upper_ascii() == text.bytes }
 
 fn quoted_piece(dump: [u8], start: Size) -> Piece {
   quote = dump[start]
-  (sort, what) =
-    if quote == '`' { (Sort.name, Enclosure.name) } else { (Sort.literal, Enclosure.literal) }
+  (sort, what) = if quote == '`' {
+    (Sort.name, Enclosure.name)
+  } else {
+    (Sort.literal, Enclosure.literal)
+  }
+
   var piece = Piece { sort, start, end: start + 1, text: [] }
   loop {
     byte = dump.get(piece.end) else fail Unclosed { what, offset: start }
@@ -41,7 +46,9 @@ fn quoted_piece(dump: [u8], start: Size) -> Piece {
   piece
 }
 
-fn is_wordy(byte: u8) -> Bool { byte.is_letter() or byte.is_digit() or byte > 127 or "_$".has(byte) }
+fn is_wordy(byte: u8) -> Bool {
+  byte.is_letter() or byte.is_digit() or byte > 127 or "_$".has(byte)
+}
 
 pub fn pieces_of(dump: [u8]) -> List<Piece> {
   var pieces = List<Piece>(), at = 0
@@ -168,6 +175,7 @@ fn verdict_on(dump: [u8], value: Piece, budget: Size, edit made: List<Correction
       placed = reading.corrections.map(each => {
         Correction { ..each, start: value.sources[each.start], end: value.sources[each.end] }
       })
+
       if placed.any(each => dump[each.start..each.end].has('\\')) { return :doubtful(reading) }
       made.append(placed)
       :repaired
