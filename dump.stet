@@ -3,8 +3,8 @@
 part of recount
 
 import ./lexeme
-import ./literal { as_written, content_of }
-import ./rows { find_values }
+import ./literal { as_written, content_of, is_quoted }
+import ./rows { Place, find_values }
 
 pub type Unclosed = lexeme.Unclosed
 pub type Enclosure = lexeme.Enclosure
@@ -36,9 +36,49 @@ pub type Verdict =
 // Gives each value in the dump's rows to `repair`, with the whole budget, and rewrites the counts
 // of those that are repaired. Every other byte stays as it is.
 pub fn repair_dump(dump: [u8], budget: Size = default_budget) -> DumpRepair fails Unclosed {
+  claim if succeeds {
+    are_of_counts(dump, result.corrections)
+      and differs_only_by(dump, result.dump, result.corrections)
+      and without_digits(result.dump) == without_digits(dump)
+      and keep_list_sizes(result.corrections)
+  }
+
+  // No value stops the others, and each is accounted for.
+  claim if find_values(dump) returns places {
+    succeeds and result.valid + result.entries.size == places.size
+  }
+
+  claim if succeeds and find_values(dump) returns places {
+    every entry in result.entries {
+      any place in places { entry.is_about(dump, place, budget) }
+    }
+  }
+
+  claim if succeeds {
+    every i in 1..result.entries.size { result.entries[i - 1].offset < result.entries[i].offset }
+  }
+
+  // Nothing is changed outside the values that are reported as repaired.
+  claim if succeeds and find_values(dump) returns places {
+    every each in result.corrections { is_in_repaired(each, places, result.entries) }
+  }
+
   var corrections = List<Correction>(), valid = 0, entries = List<DumpEntry>()
   var line = 1, counted_to = 0
-  for place in find_values(dump) {
+  places = find_values(dump)
+  for done, place in places {
+    invariant valid + entries.size == done
+    invariant counted_to == if done == 0 { 0 } else { places[done - 1].literal.start }
+    invariant line == 1 + dump[..counted_to].count(byte => byte == '\n')
+    invariant keep_list_sizes(corrections)
+    invariant every entry in entries { done > 0 and entry.offset <= counted_to }
+    invariant every i in 1..entries.size { entries[i - 1].offset < entries[i].offset }
+    invariant every entry in entries {
+      any each in places { entry.is_about(dump, each, budget) }
+    }
+
+    invariant every each in corrections { is_in_repaired(each, places, entries) }
+
     offset = place.literal.start
     line += dump[counted_to..offset].count(byte => byte == '\n')
     counted_to = offset
@@ -47,10 +87,7 @@ pub fn repair_dump(dump: [u8], budget: Size = default_budget) -> DumpRepair fail
       continue
     }
 
-    for each in changes {
-      corrections.push(Correction { ..each, start: offset + each.start, end: offset + each.end })
-    }
-
+    spec earlier = entries
     entries.push(DumpEntry {
       offset,
       line,
@@ -58,13 +95,30 @@ pub fn repair_dump(dump: [u8], budget: Size = default_budget) -> DumpRepair fail
       first_field: dump[place.first_field.start..place.first_field.end],
       verdict,
     })
+
+    moved = moved_by(changes, offset)
+    proof one_more_value(corrections, moved, places, done, earlier, entries)
+    corrections.append(moved)
   }
 
   DumpRepair { dump: corrected(dump, corrections), corrections, valid, entries }
 }
 
+fn moved_by(corrections: [Correction], offset: Size) -> List<Correction> {
+  corrections.map(each => Correction { ..each, start: offset + each.start, end: offset + each.end })
+}
+
 // Returns the verdict and the corrections to make to the literal, or none if its content is valid.
 fn repair_literal(literal: [u8], budget: Size) -> (Verdict, List<Correction>)? {
+  proved require is_quoted(literal)
+  claim (result is none) == is_valid(content_of(literal))
+  claim if result is some((verdict, changes)) {
+    is_verdict_alone(literal, budget, verdict)
+      and (verdict is :repaired or changes.is_empty())
+      and are_of_counts(literal, changes)
+      and keep_list_sizes(changes)
+  }
+
   outcome = repair(content_of(literal), budget) catch problem {
     return match problem {
       :unrepairable => (:unrepairable, [])
@@ -88,4 +142,70 @@ fn repair_literal(literal: [u8], budget: Size) -> (Verdict, List<Correction>)? {
     :tied(one, other) => (:tied(one, other), [])
     :out_of_budget(best) => (:out_of_budget(best), [])
   }
+}
+
+// Says that this is the answer that the literal's content gets alone, unless that corrects a count
+// which is written with a backslash.
+spec fn is_verdict_alone(literal: [u8], budget: Size, verdict: Verdict) -> Bool {
+  opaque
+
+  if literal.size > Size.max_items() or not is_quoted(literal) { return false }
+  outcome = repair(content_of(literal), budget) catch problem {
+    return (problem is :unrepairable and verdict is :unrepairable)
+      or (problem is :too_deep and verdict is :too_deep)
+  }
+
+  match verdict {
+    :repaired => outcome is :repaired(reading)
+      and as_written(literal, reading.corrections) is some(changes)
+      and are_of_counts(literal, changes)
+      and is_quoted(corrected(literal, changes))
+      and content_of(corrected(literal, changes)) == reading.text
+    :ambiguous(first, other) => identical(outcome, :ambiguous(first, other))
+    :doubtful(reading) => identical(outcome, :doubtful(reading))
+      or (identical(outcome, :repaired(reading))
+        and as_written(literal, reading.corrections) is none)
+    :tied(one, other) => identical(outcome, :tied(one, other))
+    :out_of_budget(best) => identical(outcome, :out_of_budget(best))
+    :unrepairable | :too_deep => false
+  }
+}
+
+spec fn DumpEntry.is_about(self, dump: [u8], place: Place, budget: Size) -> Bool {
+  literal = dump.slice(place.literal.start, place.literal.end) else return false
+  @offset == place.literal.start
+    and @line == 1 + dump[..@offset].count(byte => byte == '\n')
+    and dump.slice(place.table.start, place.table.end) == @table
+    and dump.slice(place.first_field.start, place.first_field.end) == @first_field
+    and is_verdict_alone(literal, budget, @verdict)
+}
+
+spec fn is_in_repaired(correction: Correction, places: [Place], entries: [DumpEntry]) -> Bool {
+  any place in places {
+    place.literal.start < correction.start
+      and correction.end < place.literal.end
+      and any entry in entries {
+        entry.offset == place.literal.start and entry.verdict is :repaired
+      }
+  }
+}
+
+proof fn one_more_value(
+  corrections: [Correction],
+  added: [Correction],
+  places: [Place],
+  at: Int,
+  earlier: [DumpEntry],
+  entries: [DumpEntry],
+) {
+  require 0 <= at < places.size
+  require entries.size == earlier.size + 1 and identical(entries[..earlier.size], earlier)
+  require every each in corrections { is_in_repaired(each, places, earlier) }
+  require entries[earlier.size].offset == places[at].literal.start
+  require added.is_empty() or entries[earlier.size].verdict is :repaired
+  require every each in added {
+    places[at].literal.start < each.start and each.end < places[at].literal.end
+  }
+
+  claim every each in corrections + added { is_in_repaired(each, places, entries) }
 }
