@@ -49,6 +49,12 @@ pub fn repair_dump(dump: [u8], budget: Size = default_budget) -> DumpRepair fail
   }
 
   claim if succeeds and find_values(dump) returns places {
+    every place in places {
+      is_dealt_with(dump, place, budget, result.entries, result.corrections)
+    }
+  }
+
+  claim if succeeds and find_values(dump) returns places {
     every entry in result.entries {
       any place in places { entry.is_about(dump, place, budget) }
     }
@@ -70,6 +76,10 @@ pub fn repair_dump(dump: [u8], budget: Size = default_budget) -> DumpRepair fail
     invariant valid + entries.size == done
     invariant counted_to == if done == 0 { 0 } else { places[done - 1].literal.start }
     invariant line == 1 + dump[..counted_to].count(byte => byte == '\n')
+    invariant every at in 0..done {
+      is_dealt_with(dump, places[at], budget, entries, corrections)
+    }
+
     invariant keep_list_sizes(corrections)
     invariant every entry in entries { done > 0 and entry.offset <= counted_to }
     invariant every i in 1..entries.size { entries[i - 1].offset < entries[i].offset }
@@ -98,7 +108,16 @@ pub fn repair_dump(dump: [u8], budget: Size = default_budget) -> DumpRepair fail
 
     moved = moved_by(changes, offset)
     proof one_more_value(corrections, moved, places, done, earlier, entries)
+    spec listed = corrections
     corrections.append(moved)
+    prove every at in 0..done {
+      is_dealt_with(dump, places[at], budget, entries, corrections)
+    } by {
+      stays_dealt_with(dump, places[at], budget, earlier, listed, entries, corrections)
+    }
+
+    prove every i in 0..changes.size { is_moved(corrections[listed.size + i], changes[i], offset) }
+    prove is_dealt_with(dump, place, budget, entries, corrections)
   }
 
   DumpRepair { dump: corrected(dump, corrections), corrections, valid, entries }
@@ -112,6 +131,12 @@ fn moved_by(corrections: [Correction], offset: Size) -> List<Correction> {
 fn repair_literal(literal: [u8], budget: Size) -> (Verdict, List<Correction>)? {
   proved require is_quoted(literal)
   claim (result is none) == is_valid(content_of(literal))
+  claim if result is some((:repaired, changes)) {
+    repair(content_of(literal), budget) is :repaired(reading)
+      and is_quoted(corrected(literal, changes))
+      and content_of(corrected(literal, changes)) == reading.text
+  }
+
   claim if result is some((verdict, changes)) {
     is_verdict_alone(literal, budget, verdict)
       and (verdict is :repaired or changes.is_empty())
@@ -180,6 +205,28 @@ spec fn DumpEntry.is_about(self, dump: [u8], place: Place, budget: Size) -> Bool
     and is_verdict_alone(literal, budget, @verdict)
 }
 
+spec fn is_moved(moved: Correction, from: Correction, offset: Int) -> Bool {
+  moved.start == offset + from.start
+    and moved.end == offset + from.end
+    and moved.actual == from.actual
+}
+
+// Says that the value is valid, or else has an entry, and has all of its corrections listed.
+spec fn is_dealt_with(
+  dump: [u8],
+  place: Place,
+  budget: Size,
+  entries: [DumpEntry],
+  corrections: [Correction],
+) -> Bool {
+  literal = dump.slice(place.literal.start, place.literal.end) else return false
+  if literal.size > Size.max_items() or not is_quoted(literal) { return false }
+  (_, changes) = repair_literal(literal, budget) else return true
+  (any entry in entries { entry.offset == place.literal.start }) and every change in changes {
+    any each in corrections { is_moved(each, change, place.literal.start) }
+  }
+}
+
 spec fn is_in_repaired(correction: Correction, places: [Place], entries: [DumpEntry]) -> Bool {
   any place in places {
     place.literal.start < correction.start
@@ -188,24 +235,4 @@ spec fn is_in_repaired(correction: Correction, places: [Place], entries: [DumpEn
         entry.offset == place.literal.start and entry.verdict is :repaired
       }
   }
-}
-
-proof fn one_more_value(
-  corrections: [Correction],
-  added: [Correction],
-  places: [Place],
-  at: Int,
-  earlier: [DumpEntry],
-  entries: [DumpEntry],
-) {
-  require 0 <= at < places.size
-  require entries.size == earlier.size + 1 and identical(entries[..earlier.size], earlier)
-  require every each in corrections { is_in_repaired(each, places, earlier) }
-  require entries[earlier.size].offset == places[at].literal.start
-  require added.is_empty() or entries[earlier.size].verdict is :repaired
-  require every each in added {
-    places[at].literal.start < each.start and each.end < places[at].literal.end
-  }
-
-  claim every each in corrections + added { is_in_repaired(each, places, entries) }
 }

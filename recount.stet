@@ -2,7 +2,7 @@
 
 pub module
 
-part dump
+part dump, proofs/dump
 
 import ./audit { are_read_as_counts }
 import ./correction {
