@@ -165,7 +165,6 @@ fn Reader.read_row(edit self, table: Span) {
   var value = @read_field()
   first_field = @span_from(start)
   loop {
-    invariant table.is_in(@dump) and first_field.is_in(@dump)
     invariant if value is some(literal) { @can_add(literal) }
     decreases @dump.size - @next.start
 
