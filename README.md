@@ -1,5 +1,5 @@
 # recount
-A Stet package that reads text in PHP's `serialize` format, and repairs it when a search and replace or a change of encoding has left its counts wrong, as in `s:3:"hello";`. It returns the value, the corrected text and each count that it changed, including those inside nested serialized strings.
+A Stet package that reads text in PHP's `serialize` format, and repairs it when a search and replace or a change of encoding has left its counts wrong, as in `s:3:"hello";`. It returns the value, the corrected text and each count that it changed, including those inside nested serialized strings. It can also repair every such value in a MySQL dump.
 
 Add it with `stet add DIR local/recount`, where DIR is this folder.
 
@@ -46,8 +46,55 @@ It fails with `:unrepairable` if no change of counts would help, or `:too_deep` 
     stet build demo/main.stet -o tmp/demo
     printf 's:12:"s:5:"goodbye";";' | tmp/demo    # s:14:"s:7:"goodbye";";
 
+## Repairing a database dump
+Dump the database, replace the text, repair the dump, and load it:
+
+    stet build demo/main.stet -o tmp/demo
+    mysqldump shop > old.sql
+    sed 's/old\.example/www.new.example/g' old.sql > replaced.sql
+    tmp/demo --dump < replaced.sql > new.sql && mysql shop < new.sql
+
+The demo writes the new dump to standard output. On standard error it gives a line for each value that's left damaged, and then the totals:
+
+    line 52, byte 4107, table "`wp_options`", first field 118: doubtful
+    line 52, byte 9313, table "`wp_options`", first field 240: unrepairable
+    1520 valid, 37 repaired, 2 left
+
+| Exit code | Meaning |
+|-|-|
+| 0 | No value is left damaged. |
+| 1 | The new dump is whole, but the listed values are still as they were in replaced.sql. Mend them there and run it again, or load new.sql and mend them in the database. |
+| 2 | A literal, a backtick, a comment or a row is never closed, as in a dump that was cut short. It says where that opens, and writes no dump. It also exits with 2 if reading or writing fails. |
+
+In a program, call `repair_dump(dump)`, or `repair_dump(dump, budget: n)`:
+
+```stet
+import io
+import local/recount
+
+fn main() {
+  dump = io.read("replaced.sql")
+  answer = recount.repair_dump(dump)  // It fails with Unclosed { what, offset }.
+  io.save("new.sql", answer.dump)
+  Console.print("{answer.valid} values were valid, and {answer.corrections.size} counts changed")
+  for entry in answer.entries {
+    if entry.verdict is not :repaired {
+      Console.print("look at {entry.first_field.utf8_lossy()} in {entry.table.utf8_lossy()}")
+    }
+  }
+}
+```
+
+A *value* is a literal that's a whole field of a row after `INSERT` or `REPLACE … INTO … VALUES`, perhaps after one word such as `_binary`, and whose unescaped content begins with an opening that states a count. Each gets the answer that `repair` gives that content, with the whole budget to itself, so the four limits above apply. Only `:repaired` values are rewritten: their counts change, and every escape stays as written. If a count to be corrected is itself written with a backslash, the value is `:doubtful` instead, with the same reading.
+
+`answer.corrections` have their places in the dump that you gave. Each value that isn't valid has an entry, in order, with the `offset` and `line` of its opening quote, its `table` and its row's `first_field` as they're written, and its `verdict`. That's `:repaired`, a warning with its readings of the unescaped content, `:unrepairable` or `:too_deep`. Entries borrow from the dump that you gave, so keep it while you use them.
+
+**Only MySQL's quoting is read, so other databases' dumps aren't safe.** In PostgreSQL's or SQLite's, a backslash is an ordinary byte, so a good value that holds one can be made bad with no warning. The same goes for a dump that's meant for MySQL's `NO_BACKSLASH_ESCAPES`, or is in an encoding such as GBK or Shift JIS, where a backslash can be half of a character. Counts measure the bytes in the dump, so make it in the character set that your application connects with. Values in hex, or in any other form of statement, are neither repaired nor reported. NOTES.md has the details.
+
+Time grows in proportion to the dump. One of 50 MB on a single line, with a million small values, half of them stale, takes about 2 seconds and 270 MB. But each value that uses up the default budget adds over half a second, so pass a smaller one if many do.
+
 ## How sure it is
-**Proved**, for every text and budget. These are about calls that return: `repair` isn't proved never to panic, or to end.
+**Proved**, for every text and budget. These are about calls that return: `repair` and `repair_dump` aren't proved never to panic, or to end.
 - `parse` returns only a value that the text spells, by the grammar in grammar.stet, and calls no text that spells one malformed. It always ends, and can only panic by running out of stack or memory. It may fail with `:too_deep`, and when it does so is only tested.
 - Text comes back as `:valid` exactly when `parse` accepts it, and is then unchanged.
 - Every reading's text is the input with the listed corrections made, and nothing else. No byte that isn't a digit is ever added, lost or changed.
@@ -58,14 +105,25 @@ It fails with `:unrepairable` if no change of counts would help, or `:too_deep` 
 - The two readings of `:tied` have equally many corrections, and the first of `:ambiguous` has fewer than the other.
 - The answer follows from what the search found, unless it fails with `:too_deep`. It's `:tied` if two readings with equal doubts and corrections meet on the way to the best one. Otherwise it's `:doubtful` if the best has doubts, `:ambiguous` if a second without doubts meets it, and `:repaired` if none does, unless a length is found unread inside a stale string, or found not to fit inside a string that the reading leaves alone. Either is `:doubtful` too, with the same reading. Where readings meet, the search keeps the best, and remembers that there was another with as few doubts. That it tries every reading, counts their doubts rightly, and finds every unread length, every string that's left alone and every length in one that doesn't fit, is only tested.
 
+**Proved of a dump**, likewise. That the reader finds just the values, with the right table and first field, and fails just when and where it should, is only tested.
+- Reading a dump for its values always ends, and never panics. If it succeeds, no value's warning or failure makes `repair_dump` fail.
+- A literal's content is what MySQL's escapes stand for, as literal.stet spells them out. Where a literal ends is only tested.
+- The new dump is the old one with the listed corrections made, and nothing else. No byte that isn't a digit is added, lost or changed, and no correction is of a list's or an object's size.
+- Each correction is inside a value that's reported as repaired, and all of such a value's corrections are listed.
+- Each value that's found is either valid and counted, or has one entry. The entries are in order, and each has its quote's offset and line.
+- An entry's verdict and readings are those that `repair` gives its content with the whole budget, or else it's `:doubtful` because a count to be corrected is written with a backslash. Telling when one is, is only tested.
+
 **Checked on every call.** The package panics if one of these is false.
 - Each correction replaces a whole number by a different one, and they're in the order of the text.
 - The corrected text parses.
 - Each correction is of a count that's read when the corrected text is, and gives its kind and nesting. A string's content changes only if it's then exactly one valid value. That check, in audit.stet, is itself only tested.
 - The two readings of `:tied` or `:ambiguous` have different texts.
+- A repaired value's literal, with its corrections made, unescapes to the repaired text.
 
 **Only tested**
 - That the grammar is PHP's format, on examples written by hand and on generated values that are written and read back. It hasn't been compared with PHP itself. Numbers are read by Stet's own functions, in both the parser and the grammar.
 - That the search misses no reading and counts doubts as NOTES.md says. So it's only tested that the best reading wins, that every tie and every second reading without doubts is noticed, and that `:unrepairable` is right, as it's given without a search for text that was cut short. It's compared with a model that knows every token and lists every reading, on 40,000 small and misleading texts, some 50,000 small replacements, and some 45,000 edits of one byte. On 4,000 of those texts, and on crowded settings that get a warning, every budget is tried until one is enough.
 - That a repair gives what a careful search and replace would have written, with no entries merged or split, on 5,000 generated settings and a few large ones. On some 40,000 replacements in settings that are crowded so as to mislead it, a different text is never called repaired. Nor is it on some 13,000 settings that are serialized in the middle of a string or a payload, or on 10,000 that go through two replacements which may cancel out.
+- That a repaired dump loads as the old one does, but for its repaired values, and that repairing it again changes nothing. Those are tried, and the whole answer is compared with a model's, on 2,000 generated dumps, 4,000 damaged ones and some 16,000 short runs of syntax. The model does the loading too, so nothing has been compared with MySQL itself.
+- That dumps of 50 MB on one line finish: with many rows, with one long row and with one long literal.
 - The limit of 4,096 levels, `Value.get` and the demo, and that the default budget repairs 5 MB. Time and memory were measured by hand.

@@ -27,7 +27,7 @@ pub data DumpEntry { offset: Size, line: Size, table: [u8], first_field: [u8], v
 pub type Verdict =
   | repaired
   | ambiguous(Reading, Reading)
-  | doubtful(Reading)  // It may also be sure, but correct a count that's written with a backslash.
+  | doubtful(Reading)  // This is also given if a count to be corrected has a backslash in it.
   | tied(Reading, Reading)
   | out_of_budget(Reading?)
   | unrepairable
