@@ -180,6 +180,10 @@ spec fn is_verdict_alone(literal: [u8], budget: Size, verdict: Verdict) -> Bool 
       or (problem is :too_deep and verdict is :too_deep)
   }
 
+  if outcome is :repaired(reading) and not are_of_counts(content_of(literal), reading.corrections) {
+    return false
+  }
+
   match verdict {
     :repaired => outcome is :repaired(reading)
       and as_written(literal, reading.corrections) is some(changes)

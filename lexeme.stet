@@ -25,7 +25,7 @@ Unclosed is Shown {
 
 // Returns the first lexeme at or after `from`.
 pub fn lexeme_from(dump: [u8], from: Size) -> Lexeme fails Unclosed {
-  proved require from <= dump.size
+  require from <= dump.size
   claim if succeeds { from <= result.start and result.is_in(dump) }
 
   start = after_blanks(dump, from)

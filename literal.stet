@@ -1,10 +1,10 @@
 // Reads MySQL's quoted literals. A literal is given as it's written, with both of its quotes.
 
-import ./correction { Correction }
+import ./correction { Correction, are_of_counts }
 
 // Returns the size of the literal that the text begins with, or none if it's never closed.
 pub fn literal_size(text: [u8]) -> Size? {
-  proved require text.first() is some('\'' | '"')
+  require text.first() is some('\'' | '"')
   claim if result is some(size) { size <= text.size and is_quoted(text[..size]) }
 
   quote = text[0]
@@ -37,6 +37,8 @@ pub fn content_of(literal: [u8]) -> List<u8> {
 // Moves corrections from their places in the content to their places in the literal. Returns none
 // if one of their counts is written with a backslash, since that escape couldn't be kept.
 pub fn as_written(literal: [u8], corrections: [Correction]) -> List<Correction>? {
+  require is_quoted(literal) and are_of_counts(content_of(literal), corrections)
+
   var written = List<Correction>(), at = 1, content_read = 0
   for each in corrections {
     for _ in content_read..each.start { at = byte_at(literal, at).1 }

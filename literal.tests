@@ -24,18 +24,18 @@ test "only a literal's own quote is doubled" {
   expect content_of(`''`).is_empty()
 }
 
-fn length_at(start: Size, end: Size) -> Correction {
-  Correction { kind: :string_length, start, end, stated: 0, actual: 1, nesting: 0 }
+fn length_at(start: Size, end: Size, stated: Int) -> Correction {
+  Correction { kind: :string_length, start, end, stated, actual: 0, nesting: 0 }
 }
 
 test "a correction moves past each escape before it" {
   literal = `'\n''\%\:12\:\"\\:3:'`
   expect content_of(literal) == "\n'\\%:12:\"\\:3:".bytes
-  expect as_written(literal, [length_at(5, 7), length_at(11, 12)])
-    == some([length_at(9, 11), length_at(18, 19)])
+  expect as_written(literal, [length_at(5, 7, 12), length_at(11, 12, 3)])
+    == some([length_at(9, 11, 12), length_at(18, 19, 3)])
 }
 
 test "a count with a backslash before any of its digits can't be corrected" {
-  expect as_written(each(`':\123:'`, `':1\23:'`, `':12\3:'`), [length_at(1, 4)]) is none
-  expect as_written(`':\1:2:'`, [length_at(3, 4)]) == some([length_at(5, 6)])
+  expect as_written(each(`':\123:'`, `':1\23:'`, `':12\3:'`), [length_at(1, 4, 123)]) is none
+  expect as_written(`':\1:2:'`, [length_at(3, 4, 2)]) == some([length_at(5, 6, 2)])
 }
