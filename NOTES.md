@@ -1,8 +1,7 @@
 # Notes
 
 ## Open questions
-1. Should `--` in a dump start a comment only before whitespace, as it does in MySQL? For now it always does, as the ticket says. So a row such as `(5--3,'x')` is misread, and the dump usually fails with an open row. mysqldump doesn't write such rows.
-2. MySQL also loads rows from an `INSERT` that has no `INTO`, has `VALUE`, `ROW(…)` or `SET`, stands inside `/*! … */`, or comes first after a byte order mark. Should those be read? For now they're passed over with no report, since the ticket doesn't give those forms.
+1. Should a row that's never closed be let through if its table is skipped? The ticket says that skipped rows mustn't hold up the job, however broken they are, but rule 15 says that such a dump fails. For now rule 15 wins, as it does for an open literal, backtick or comment there. That dump was probably cut short, or has lost a quote, so that other tables' rows can't be told from the skipped one's. Letting it through would also change what's done to those tables, against rule 18. No damage inside a skipped table's literals holds anything up.
 
 ## Rules that must always hold
 1. Valid text comes back unchanged, whatever the budget.
@@ -19,8 +18,10 @@
 12. The two dumps differ only in the listed counts, and repairing the new one changes nothing.
 13. Each value in a dump gets the answer that its content would get alone, with the whole budget to itself. The exception is one that would be `:repaired`, in which a count to be corrected is written with a backslash. That's `:doubtful`, with the same reading.
 14. A value with a warning or a failure stays byte for byte, and doesn't stop the others. Nothing but values is changed or reported.
-15. A dump in which a literal, a backtick, a `/*` comment or a row is never closed fails with the offset where that opens, and no dump comes back.
+15. A dump in which a literal, a backtick, a `/*` comment or a row is never closed fails with the offset where that opens, and no dump comes back. That goes for a skipped table too.
 16. Time grows in proportion to the dump, even one of 50 MB on a single line.
+17. A skipped table's rows come back byte for byte. They hold no values, so nothing in them is searched, corrected, counted or reported.
+18. Skipping a table never changes what's done to, or reported of, a value in another table. Offsets and lines count from the start of the whole dump.
 
 ## Other rules
 - Only the quoted format is read: `s:5:"hello";`, and not SPEC.md's `s:5:hello`.
@@ -39,10 +40,14 @@
 
 ## Other rules for dumps
 - A table is a word, a name in backticks or a literal, or several of those joined by dots. A word is made of letters, digits, `_`, `$` and bytes above 127. A doubled backtick doesn't close a name, and a backslash in one is an ordinary byte.
+- A name to skip is compared, byte for byte, with the last part of a statement's table, once its backticks or quotes are undone. A part in quotes has its escapes undone, like any literal. A name that matches no table, or is given twice, does no harm.
+- A UTF-8 byte order mark at the very start of a dump is passed over and kept, and counts in offsets. Anywhere else, its bytes are part of a word.
+- An `INSERT` that has no `INTO`, has `VALUE`, `ROW(…)` or `SET`, or stands inside `/*! … */` is passed over with no report.
 - Any words may stand before `INTO`. Only parenthesized lists and `PARTITION` may stand between the table and `VALUES`, so the `VALUES(v)` of `ON DUPLICATE KEY UPDATE` isn't a row. The rows end at the first one that no comma and row follow.
 - A list of columns or any other parenthesis that's left open isn't a failure, unless it's in a row.
 - `DELIMITER` means nothing, so an `INSERT` that follows a `;` in a stored procedure's body is read like any other.
-- Only an LF ends a `--` or `#` comment.
+- `--` always starts a comment, though MySQL needs whitespace after it, so a row such as `(5--3,'x')` is misread. Only an LF ends a `--` or `#` comment.
 - A first field is given with any word before it and any comment inside it, and may be empty.
 - Only a backslash among a count's own digits makes a value `:doubtful`. One before a colon beside the count doesn't.
 - The demo cuts a table or a first field at 1,000 bytes. With `--dump`, it also exits with 2 if it can't read its input or write all of its output.
+- The demo doesn't take `--dump` or `--skip` for the name after `--skip`, so that a forgotten name is noticed. Any other argument there is a name, even an empty one.
