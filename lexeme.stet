@@ -23,6 +23,13 @@ Unclosed is Shown {
   }
 }
 
+// Some editors put this before the text when they save it.
+const byte_order_mark: [u8; 3] = [0xef, 0xbb, 0xbf]
+
+pub fn first_lexeme(dump: [u8]) -> Lexeme fails Unclosed {
+  lexeme_from(dump, if dump.starts_with(byte_order_mark) { byte_order_mark.size } else { 0 })
+}
+
 // Returns the first lexeme at or after `from`.
 pub fn lexeme_from(dump: [u8], from: Size) -> Lexeme fails Unclosed {
   require from <= dump.size

@@ -1,5 +1,5 @@
 fn lexemes(dump: [u8]) -> List<Text> {
-  var found = List<Text>(), next = lexeme_from(dump, 0)
+  var found = List<Text>(), next = first_lexeme(dump)
   while next.kind is not :end_of_dump {
     found.push(dump[next.start..next.end].utf8_lossy())
     next = lexeme_from(dump, next.end)
@@ -16,6 +16,14 @@ test "words, names, literals and symbols need no space between them" {
 test "whitespace and comments only separate lexemes" {
   blank = each(" \t\r\n", "-- it's\n", "--(\n", "#\"\r'\n", "/* ';\n` */", "/**/", "/*/ /* */")
   expect lexemes("{blank}a{blank}b{blank}") == ["a", "b"]
+}
+
+test "a byte order mark is passed over only at the very start" {
+  mark = "\u{feff}"
+  expect lexemes(mark).is_empty()
+  expect lexemes("{mark}{each("", " ", "-- it's\n")}a") == ["a"]
+  expect lexemes("{each(mark, " ")}{mark}a;{mark}b") == ["{mark}a", ";", "{mark}b"]
+  expect lexemes("\u{fefe}a") == ["\u{fefe}a"]
 }
 
 test "the dump's end closes a line's comment" {

@@ -1,6 +1,6 @@
 // Finds the values in the rows of a MySQL dump.
 
-import ./lexeme { Kind, Lexeme, Unclosed, lexeme_from }
+import ./lexeme { Kind, Lexeme, Unclosed, first_lexeme, lexeme_from }
 import ./literal { content_of, is_quoted }
 import ./token { token_at }
 
@@ -25,7 +25,7 @@ pub fn find_values(dump: [u8]) -> List<Place> fails Unclosed {
   claim terminates
   claim if succeeds { are_in_order_in(dump, result) }
 
-  var reader = Reader { dump, next: lexeme_from(dump, 0) }
+  var reader = Reader { dump, next: first_lexeme(dump) }
   while reader.next.kind is not :end_of_dump {
     decreases dump.size - reader.next.start
 

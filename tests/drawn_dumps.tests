@@ -145,6 +145,16 @@ test "so does a dump that's cut short, or has lost or gained some syntax" {
   expect repairs >= 2_000 and refusals >= 500
 }
 
+test "so does a dump that begins with a byte order mark" {
+  var rng = random.new(4), repairs = 0
+  for _ in 0..200 {
+    repairs += checked_repairs("\u{feff}" + some_dump(edit rng).trim_start())
+      else panic("it's refused")
+  }
+
+  expect repairs >= 200
+}
+
 test "so does every short run of syntax, wherever in a statement it stands" {
   syntax: List<Text> = ["", "(", ")", ",", ";", ".", " x ", "'", "#", " VALUES ", ` 's:1:"ab";' `]
   head = each("INSERT ", "INSERT INTO ", "INSERT INTO t", "INSERT INTO t VALUES(")

@@ -143,3 +143,10 @@ test "bytes that aren't UTF-8 are kept" {
   expect answer.entries[0].table == ['t', 0xe9]
   expect answer.entries[0].first_field == ['\'', 0xff, 0, '\'']
 }
+
+test "a byte order mark is kept, and counts in offsets" {
+  dump = concat([[0xef, 0xbb, 0xbf], `INSERT INTO t VALUES (1,'s:1:"ab";');`])
+  answer = repair_dump(dump)
+  expect answer.dump == dump.replace("s:1:", "s:2:") and changes(answer) == [(30, 31, 2)]
+  expect places(answer) == [(27, 1, "t", "1")] and verdicts(answer) == [:repaired]
+}

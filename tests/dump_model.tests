@@ -51,7 +51,7 @@ fn is_wordy(byte: u8) -> Bool {
 }
 
 pub fn pieces_of(dump: [u8]) -> List<Piece> {
-  var pieces = List<Piece>(), at = 0
+  var pieces = List<Piece>(), at = if dump.starts_with("\u{feff}") { 3 } else { 0 }
   while at < dump.size {
     start = at
     at += 1
