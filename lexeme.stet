@@ -1,6 +1,6 @@
 // Splits a MySQL dump into lexemes, and passes over the whitespace and comments between them.
 
-import ./literal { is_quoted, literal_size }
+import ./literal { content_of, is_quoted, literal_size }
 
 // A :name stands in backticks. A :symbol is one byte that's no part of anything else.
 pub type Kind = word | name | literal | symbol(u8) | end_of_dump
@@ -65,6 +65,13 @@ fn name_size(text: [u8]) -> Size? {
   }
 
   none
+}
+
+// Returns the name that a word, a name in backticks or a literal stands for.
+pub fn unquoted(written: [u8]) -> List<u8> {
+  if is_quoted(written) { return content_of(written) }
+  inside = written.strip_prefix("`")?.strip_suffix("`") else return written
+  inside.replace("``", "`")
 }
 
 // Returns where the whitespace and comments at `from` end.

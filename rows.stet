@@ -1,15 +1,22 @@
 // Finds the values in the rows of a MySQL dump.
 
-import ./lexeme { Kind, Lexeme, Unclosed, first_lexeme, lexeme_from }
+import ./lexeme { Kind, Lexeme, Unclosed, first_lexeme, lexeme_from, unquoted }
 import ./literal { content_of, is_quoted }
 import ./token { token_at }
 
 pub data Span { start: Size, end: Size }
 
+// Where a table is written in the dump. Its last part, such as the `t` of `db.t`, runs to its end.
+pub data Table { start: Size, last_part: Size, end: Size }
+
 // Where a value's literal, its table and the first field of its row are written in the dump.
-pub data Place { literal: Span, table: Span, first_field: Span }
+pub data Place { literal: Span, table: Table, first_field: Span }
 
 spec fn Span.is_in(self, dump: [u8]) -> Bool { @start <= @end <= dump.size }
+
+spec fn Table.is_in(self, dump: [u8]) -> Bool { @start <= @last_part <= @end <= dump.size }
+
+pub fn Table.name_in(self, dump: [u8]) -> List<u8> { unquoted(dump[@last_part..@end]) }
 
 pub spec fn are_in_order_in(dump: [u8], places: [Place]) -> Bool {
   (every place in places {
@@ -119,17 +126,17 @@ fn Reader.read_through_values(edit self) -> Bool {
 }
 
 // A table may be in quotes, as it is under ANSI_QUOTES.
-fn Reader.read_table(edit self) -> Span? {
+fn Reader.read_table(edit self) -> Table? {
   claim if succeeds and result is some(table) { table.is_in(@dump) }
 
   start = @next.start
-  while @eat(:word) or @eat(:name) or @eat(:literal) {
+  loop {
     decreases @dump.size - @next.start
 
-    if not @eat(:symbol('.')) { return @span_from(start) }
+    part = @next
+    if not (@eat(:word) or @eat(:name) or @eat(:literal)) { return none }
+    if not @eat(:symbol('.')) { return Table { start, last_part: part.start, end: part.end } }
   }
-
-  none
 }
 
 // Returns false if there's no parenthesized list here, or it isn't closed.
@@ -145,7 +152,7 @@ fn Reader.skip_list(edit self) -> Bool {
   @eat(:symbol(')'))
 }
 
-fn Reader.read_rows(edit self, table: Span) {
+fn Reader.read_rows(edit self, table: Table) {
   proved require table.is_in(@dump)
 
   while @next.kind == :symbol('(') {
@@ -156,7 +163,7 @@ fn Reader.read_rows(edit self, table: Span) {
   }
 }
 
-fn Reader.read_row(edit self, table: Span) {
+fn Reader.read_row(edit self, table: Table) {
   proved require table.is_in(@dump)
 
   opening = @next.start

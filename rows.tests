@@ -4,7 +4,8 @@ const sample = `'s:1:"ab";'`
 fn values(pattern: Str) -> List<(Text, Text, Text)> {
   dump = pattern.replace("@", sample)
   find_values(dump).map(place => {
-    (written(dump, place.table), written(dump, place.first_field), written(dump, place.literal))
+    table = Span { start: place.table.start, end: place.table.end }
+    (written(dump, table), written(dump, place.first_field), written(dump, place.literal))
   })
 }
 
@@ -20,6 +21,22 @@ test "a table is given as it's written" {
   columns = each("", "()", "(id, `values`)", "PARTITION (p0, p1) (id, v)")
   expect values("/**/ Insert LOW_PRIORITY IGNORE inTo {table} {columns} Values (1,@)")
     == [(table, "1", sample)]
+}
+
+test "a table's name is its last part, with its backticks or quotes undone" {
+  (last_part, name) = each(
+    ("Log", "Log"),
+    ("`db.log`", "db.log"),
+    ("`a``b`", "a`b"),
+    ("``````", "``"),
+    ("``", ""),
+    ("`'a\\n'`", `'a\n'`),
+    (`"a""b"`, `a"b`),
+    (`'a\'b'`, "a'b"),
+    ("'`a``b`'", "`a``b`"),
+  )
+  dump = "INSERT INTO {each("", "db.", "`a.b` . /* . */ c . ")}{last_part} (v) VALUES ({sample})"
+  expect find_values(dump) is [place] and place.table.name_in(dump) == name.bytes
 }
 
 test "a first field is given as it's written, without what's around it" {
