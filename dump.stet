@@ -4,7 +4,7 @@ part of recount
 
 import ./lexeme
 import ./literal { as_written, content_of, is_quoted }
-import ./rows { Place, find_values }
+import ./rows { Place, values_to_repair }
 
 pub type Unclosed = lexeme.Unclosed
 pub type Enclosure = lexeme.Enclosure
@@ -34,8 +34,10 @@ pub type Verdict =
   | too_deep
 
 // Gives each value in the dump's rows to `repair`, with the whole budget, and rewrites the counts
-// of those that are repaired. Every other byte stays as it is.
-pub fn repair_dump(dump: [u8], budget: Size = default_budget) -> DumpRepair fails Unclosed {
+// of those that are repaired. Every other byte stays as it is. A table holds no values if `skip`
+// has the last part of its name, without backticks or quotes.
+pub fn repair_dump(dump: [u8], budget: Size = default_budget, skip: [[u8]] = []) -> DumpRepair
+    fails Unclosed {
   claim if succeeds {
     are_of_counts(dump, result.corrections)
       and differs_only_by(dump, result.dump, result.corrections)
@@ -44,17 +46,17 @@ pub fn repair_dump(dump: [u8], budget: Size = default_budget) -> DumpRepair fail
   }
 
   // No value stops the others, and each is accounted for.
-  claim if find_values(dump) returns places {
+  claim if values_to_repair(dump, skip) returns places {
     succeeds and result.valid + result.entries.size == places.size
   }
 
-  claim if succeeds and find_values(dump) returns places {
+  claim if succeeds and values_to_repair(dump, skip) returns places {
     every place in places {
       is_dealt_with(dump, place, budget, result.entries, result.corrections)
     }
   }
 
-  claim if succeeds and find_values(dump) returns places {
+  claim if succeeds and values_to_repair(dump, skip) returns places {
     every entry in result.entries {
       any place in places { entry.is_about(dump, place, budget) }
     }
@@ -65,13 +67,13 @@ pub fn repair_dump(dump: [u8], budget: Size = default_budget) -> DumpRepair fail
   }
 
   // Nothing is changed outside the values that are reported as repaired.
-  claim if succeeds and find_values(dump) returns places {
+  claim if succeeds and values_to_repair(dump, skip) returns places {
     every each in result.corrections { is_in_repaired(each, places, result.entries) }
   }
 
   var corrections = List<Correction>(), valid = 0, entries = List<DumpEntry>()
   var line = 1, counted_to = 0
-  places = find_values(dump)
+  places = values_to_repair(dump, skip)
   for done, place in places {
     invariant valid + entries.size == done
     invariant counted_to == if done == 0 { 0 } else { places[done - 1].literal.start }

@@ -16,7 +16,7 @@ spec fn Span.is_in(self, dump: [u8]) -> Bool { @start <= @end <= dump.size }
 
 spec fn Table.is_in(self, dump: [u8]) -> Bool { @start <= @last_part <= @end <= dump.size }
 
-pub fn Table.name_in(self, dump: [u8]) -> List<u8> { unquoted(dump[@last_part..@end]) }
+fn Table.name_in(self, dump: [u8]) -> List<u8> { unquoted(dump[@last_part..@end]) }
 
 pub spec fn are_in_order_in(dump: [u8], places: [Place]) -> Bool {
   (every place in places {
@@ -43,6 +43,24 @@ pub fn find_values(dump: [u8]) -> List<Place> fails Unclosed {
   // This waits for the dump's end, since a literal, a name or a comment that's open comes first.
   if reader.first_open_row is some(offset) { fail Unclosed { what: :row, offset } }
   take reader.places
+}
+
+// Leaves out the values of the tables that `skip` names. The whole dump is read first, so skipping
+// can't change where another table's rows are found, or let a dump through that's cut short.
+pub fn values_to_repair(dump: [u8], skip: [[u8]]) -> List<Place> fails Unclosed {
+  names = Set.of(skip.map(name => copy name))
+  var kept = List<Place>(), table: Table? = none, is_kept = true
+  for place in find_values(dump) {
+    // A name is looked up once for each statement, since many values may share a long one.
+    if table != place.table {
+      table = place.table
+      is_kept = not names.has(place.table.name_in(dump))
+    }
+
+    if is_kept { kept.push(place) }
+  }
+
+  kept
 }
 
 // `next` hasn't been read yet, and `read_to` is the end of the lexeme before it.

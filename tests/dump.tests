@@ -1,6 +1,6 @@
 // Repairs dumps that are written out by hand.
 
-import recount { DumpEntry, DumpRepair, Unclosed, Verdict, repair, repair_dump }
+import recount { DumpEntry, DumpRepair, Enclosure, Unclosed, Verdict, repair, repair_dump }
 
 fn changes(answer: DumpRepair) -> List<(Int, Int, Int)> {
   answer.corrections.map(each => (each.start, each.end, each.actual))
@@ -149,4 +149,78 @@ test "a byte order mark is kept, and counts in offsets" {
   answer = repair_dump(dump)
   expect answer.dump == dump.replace("s:1:", "s:2:") and changes(answer) == [(30, 31, 2)]
   expect places(answer) == [(27, 1, "t", "1")] and verdicts(answer) == [:repaired]
+}
+
+const log_and_opt = "INSERT INTO `log` VALUES "
+  + `(1,'a:1:{i:0;s:5:"he'),(2,'s:1:"ab";'),(3,'s:2:"ab";');`
+  + "\nINSERT INTO `opt` VALUES "
+  + `(1,'s:1:"ab";');`
+
+fn untouched(dump: [u8]) -> DumpRepair {
+  DumpRepair { dump, corrections: [], valid: 0, entries: [] }
+}
+
+test "a skipped table is copied, and offsets and lines still count it" {
+  answer = repair_dump(log_and_opt, skip: ["log"])
+  expect answer.dump == log_and_opt.replace("(1,'s:1:", "(1,'s:2:").bytes
+  expect changes(answer) == [(112, 113, 2)] and answer.valid == 0
+  expect places(answer) == [(109, 2, "`opt`", "1")] and verdicts(answer) == [:repaired]
+}
+
+test "a name that matches no table does no harm" {
+  answer = repair_dump(log_and_opt, skip: [each("cache", "", "l*", "lo%", "`log`")])
+  expect answer == repair_dump(log_and_opt)
+  expect changes(answer) == [(54, 55, 2), (112, 113, 2)] and answer.valid == 1
+  expect answer.entries.map(each => each.offset) == [28, 51, 109]
+  expect verdicts(answer) == [:unrepairable, :repaired, :repaired]
+}
+
+test "every table may be skipped, even twice, and needs no budget" {
+  expect repair_dump(log_and_opt, each(0, 1_000_000), ["log", "opt", "log"])
+    == untouched(log_and_opt)
+}
+
+fn one_stale_row(table: Str) -> Text { "INSERT INTO {table} " + `VALUES (1,'s:1:"ab";');` }
+
+test "a name is compared with the last part of a table, without its backticks or quotes" {
+  skipped = one_stale_row(each("log", "shop.log", "`shop`.`log`", `"log"`))
+  expect repair_dump(skipped, skip: ["log"]) == untouched(skipped)
+
+  other = one_stale_row(each("Log", "log2", "log.t", "`shop.log`"))
+  expect repair_dump(other, skip: ["log"]).dump == other.replace("s:1:", "s:2:").bytes
+}
+
+test "a name may hold a backtick" {
+  dump = "REPLACE INTO `a``b` " + `VALUES (1,'s:1:"ab";');`
+  expect repair_dump(dump, skip: ["a`b"]) == untouched(dump)
+}
+
+test "a name needn't be UTF-8" {
+  dump = concat(["INSERT INTO t", [0xe9], ` VALUES (1,'s:1:"ab";');`])
+  expect repair_dump(dump, skip: [['t', 0xe9]]) == untouched(dump)
+  expect repair_dump(dump, skip: [['t', 0xe8], "té"]) == repair_dump(dump)
+}
+
+test "only a statement's own table decides whether it's skipped" {
+  dump = [
+    `INSERT INTO log VALUES (1,'); INSERT INTO opt VALUES (1,"s:1:""ab"";");');`,
+    `INSERT INTO opt (log) VALUES ('s:1:"log";');`,
+    `INSERT INTO log VALUES (2,'s:1:"ab";');`,
+  ].join("\n")
+  answer = repair_dump(dump, skip: ["log"])
+  expect answer.dump == dump.replace(`s:1:"log"`, `s:3:"log"`).bytes
+  expect changes(answer) == [(108, 109, 3)] and answer.valid == 0
+  expect places(answer) == [(105, 2, "opt", `'s:1:"log";'`)] and verdicts(answer) == [:repaired]
+}
+
+test "what's never closed is a failure in a skipped table too" {
+  (row, what, offset) = each(
+    ("(1", Enclosure.row, 23),
+    ("(1,'", Enclosure.literal, 26),
+    ("(1,`", Enclosure.name, 26),
+    ("(1,/*", Enclosure.comment, 26),
+  )
+  dump = "INSERT INTO log VALUES {row};INSERT INTO opt VALUES (1);"
+  expect repair_dump(dump, skip: ["log"]) fails Unclosed(given)
+    and given == Unclosed { what, offset }
 }
