@@ -79,8 +79,16 @@ fn some_dump(edit rng: Rng) -> Text {
   List.filled_by(1 + rng.below(3), _ => some_statement(edit rng)).join(";")
 }
 
+fn some_damaged_dump(edit rng: Rng) -> Text {
+  syntax: List<Text> = ["", "", "'", `"`, "`", `\`, "(", ")", ",", ";", ".", "#", "--", "/*", "x"]
+  dump = some_dump(edit rng)
+  start = rng.below(dump.size)
+  end = if rng.below(8) == 0 { dump.size } else { start + rng.below(2) }
+  dump[..start] + one_of(edit rng, syntax) + dump[end..]
+}
+
 // The new dump has the old one's pieces, but for the text of each repaired value, and is finished.
-fn expect_harmless(dump: [u8], answer: DumpRepair) {
+fn expect_harmless(dump: [u8], skip: [[u8]], answer: DumpRepair) {
   expected = pieces_of(dump).map(piece => {
     if answer.entries.any(each => each.offset == piece.start and each.verdict is :repaired) {
       :repaired(reading) = repair(piece.text, budget) else panic("it isn't repaired alone")
@@ -92,7 +100,7 @@ fn expect_harmless(dump: [u8], answer: DumpRepair) {
 
   expect pieces_of(answer.dump).map(piece => (piece.sort, piece.text)) == expected
 
-  again = repair_dump(answer.dump, budget)
+  again = repair_dump(answer.dump, budget, skip)
   expect again.dump == answer.dump and again.corrections.is_empty()
   expect again.valid == answer.valid + answer.entries.count(each => each.verdict is :repaired)
   expect again.entries.map(each => each.verdict)
@@ -100,15 +108,15 @@ fn expect_harmless(dump: [u8], answer: DumpRepair) {
 }
 
 // Returns how many values were repaired, or none if the dump was rightly refused.
-fn checked_repairs(dump: [u8]) -> Int? {
-  expected = model_repair(dump, budget) catch Unclosed(problem) {
-    expect repair_dump(dump, budget) fails Unclosed(given) and given == problem
+fn checked_repairs(dump: [u8], skip: [[u8]] = []) -> Int? {
+  expected = model_repair(dump, budget, skip) catch Unclosed(problem) {
+    expect repair_dump(dump, budget, skip) fails Unclosed(given) and given == problem
     return none
   }
 
-  answer = repair_dump(dump, budget)
+  answer = repair_dump(dump, budget, skip)
   expect answer == expected
-  expect_harmless(dump, answer)
+  expect_harmless(dump, skip, answer)
   answer.entries.count(each => each.verdict is :repaired)
 }
 
@@ -131,12 +139,8 @@ test "a dump gets the model's answer, and loads as it did but for its repaired v
 
 test "so does a dump that's cut short, or has lost or gained some syntax" {
   var rng = random.new(3), repairs = 0, refusals = 0
-  syntax: List<Text> = ["", "", "'", `"`, "`", `\`, "(", ")", ",", ";", ".", "#", "--", "/*", "x"]
   for _ in 0..4_000 {
-    dump = some_dump(edit rng)
-    start = rng.below(dump.size)
-    end = if rng.below(8) == 0 { dump.size } else { start + rng.below(2) }
-    match checked_repairs(dump[..start] + one_of(edit rng, syntax) + dump[end..]) {
+    match checked_repairs(some_damaged_dump(edit rng)) {
       some(count) => repairs += count
       none => refusals += 1
     }
@@ -167,4 +171,41 @@ test "so does every short run of syntax, wherever in a statement it stands" {
       }
     }
   }
+}
+
+test "a dump with tables skipped gets the model's answer, even if it's damaged" {
+  var rng = random.new(5), spared = 0, refusals = 0
+  names: [[u8]] = ["t", "it's;", "a`b", "db", "T", "a``b", `"t"`]
+  for round in 0..2_000 {
+    dump = if round % 2 == 0 { some_dump(edit rng) } else { some_damaged_dump(edit rng) }
+    skip = List.filled_by(1 + rng.below(5), _ => names[rng.below(names.size)])
+    if checked_repairs(dump, skip) is some(repairs) {
+      spared += repair_dump(dump, budget).entries.count(each => each.verdict is :repaired) - repairs
+    } else {
+      refusals += 1
+    }
+  }
+
+  expect spared >= 500 and refusals >= 100
+}
+
+test "a skipped table's rows come back as they were, and change nothing for those around them" {
+  var rng = random.new(6), repairs = 0
+  for _ in 0..1_000 {
+    (before, after) = (some_dump(edit rng) + ";", some_dump(edit rng))
+    junk = spaced(edit rng, "INSERT INTO db . junk VALUES {some_row(edit rng)} , ( @ ) ;")
+    dump = before + junk + after
+    answer = repair_dump(dump, budget, ["junk"])
+    (first, last) = (repair_dump(before, budget), repair_dump(after, budget))
+    expect answer.dump == concat([first.dump, junk, last.dump])
+    expect answer.valid == first.valid + last.valid
+
+    unskipped = repair_dump(dump, budget)
+    (start, end) = (before.size, before.size + junk.size)
+    expect answer.entries == unskipped.entries.filter(each => not start <= each.offset < end)
+    expect answer.corrections == unskipped.corrections.filter(each => not start <= each.start < end)
+    repairs += answer.entries.count(each => each.verdict is :repaired)
+  }
+
+  expect repairs >= 1_000
 }

@@ -187,11 +187,23 @@ fn verdict_on(dump: [u8], value: Piece, budget: Size, edit made: List<Correction
   }
 }
 
-pub fn model_repair(dump: [u8], budget: Size) -> DumpRepair {
+fn name_of(part: Piece) -> List<u8> {
+  if part.sort != :name { return part.text }
+  var name = List<u8>(), backticks = 0
+  for byte in part.text[1..part.text.size - 1] {
+    if byte == '`' { backticks += 1 }
+    if byte != '`' or backticks % 2 == 0 { name.push(byte) }
+  }
+
+  name
+}
+
+pub fn model_repair(dump: [u8], budget: Size, skip: [[u8]]) -> DumpRepair {
   var answer = DumpRepair { dump, corrections: [], valid: 0, entries: [] }
   pieces = pieces_of(dump)
   for statement in pieces.split_where(each => each.says(";")) {
     for row in rows_of(statement) {
+      if skip.any(name => name == name_of(row.table[row.table.size - 1])) { continue }
       for field in row.fields {
         if field.map(each => each.sort) is not [:literal] | [:word, :literal] { continue }
         value = field[field.size - 1]
