@@ -1,9 +1,35 @@
 // Repairs the serialized text on standard input. It writes the result to standard output only if
 // it's sure of it, and otherwise says why not and exits with 1. With --dump, it repairs a MySQL
-// dump instead.
+// dump instead, and copies the rows of each table that's named by --skip NAME.
 
 import io
 import recount { DumpEntry, Reading, Verdict }
+
+type Misuse = skip_without_name | skip_without_dump
+
+Misuse is Shown {
+  fn text(self) -> LogLine {
+    match self {
+      :skip_without_name => "--skip needs a table's name after it"
+      :skip_without_dump => "--skip needs --dump"
+    }
+  }
+}
+
+// A flag isn't taken for a name, so that a forgotten one is noticed.
+fn tables_to_skip() -> List<List<u8>> fails Misuse {
+  arguments = Env.args()
+  var names = List<List<u8>>()
+  for at, argument in arguments {
+    if argument != "--skip" { continue }
+    name = arguments.get(at + 1) else fail :skip_without_name
+    if name == "--skip" or name == "--dump" { fail :skip_without_name }
+    if not arguments.has("--dump") { fail :skip_without_dump }
+    names.push(name.exact_bytes())
+  }
+
+  names
+}
 
 fn write(reading: Reading) {
   for each in reading.corrections {
@@ -33,9 +59,9 @@ fn log_damage(entry: DumpEntry, why: Str) {
 }
 
 // Returns how many values are left damaged.
-fn write_repaired_dump() -> Size {
+fn write_repaired_dump(skip: [[u8]]) -> Size {
   dump = io.read_stdin()
-  answer = recount.repair_dump(dump)
+  answer = recount.repair_dump(dump, skip: skip)
   io.write_stdout(answer.dump)
 
   var left = 0
@@ -51,9 +77,14 @@ fn write_repaired_dump() -> Size {
 }
 
 fn main() -> u8 {
+  skip = tables_to_skip() catch misuse {
+    Log.line("{misuse}")
+    return 2
+  }
+
   if Env.args().has("--dump") {
     // A failure to read or write is caught too, since exit code 1 says that the dump is whole.
-    left = write_repaired_dump() catch problem {
+    left = write_repaired_dump(skip.map(name => name[..])) catch problem {
       Log.line("{problem}")
       return 2
     }

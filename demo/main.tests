@@ -61,3 +61,42 @@ test "a dump that's cut short isn't written, and exits with 2" {
   expect run(`INSERT INTO t VALUES (1,'s:1:"ab";'),(2;`, ["--dump"])
     == (2, "", ["the row that opens at byte 37 is never closed"])
 }
+
+const log_and_opt = "INSERT INTO `log` VALUES "
+  + `(1,'a:1:{i:0;s:5:"he'),(2,'s:1:"ab";'),(3,'s:2:"ab";');`
+  + "\nINSERT INTO `opt` VALUES "
+  + `(1,'s:1:"ab";');`
+
+fn run_with(line: Str) -> (u8, Text, List<Text>) {
+  run(log_and_opt, line.split(' ').map(argument => copy argument))
+}
+
+test "the totals and the exit code go by the tables that aren't skipped" {
+  expect run_with(each("--dump --skip log", "--skip log --dump"))
+    == (0, log_and_opt.replace("(1,'s:1:", "(1,'s:2:"), ["0 valid, 1 repaired, 0 left"])
+}
+
+test "a name that matches no table changes nothing, even if it's empty or has dashes" {
+  answer = run_with("--dump --skip {each("cache", "", "--log")}")
+  expect answer == run_with("--dump") and answer.0 == 1
+}
+
+test "--skip may be given any number of times" {
+  expect run_with("--skip log --dump --skip opt --skip log")
+    == (0, log_and_opt, ["0 valid, 0 repaired, 0 left"])
+}
+
+test "--skip needs a name" {
+  line = each(
+    "--dump --skip",
+    "--skip",
+    "--skip --dump",
+    "--dump --skip --skip log",
+    "--dump --skip log --skip",
+  )
+  expect run_with(line) == (2, "", ["--skip needs a table's name after it"])
+}
+
+test "--skip needs --dump" {
+  expect run(`s:3:"hello";`, ["--skip", "log"]) == (2, "", ["--skip needs --dump"])
+}
