@@ -8,14 +8,17 @@ trap 'rm -rf "$work"' EXIT
 stet build demo/main.stet -o "$work/demo"
 
 # Repairs $work/dump, and expects the exit code $1, the output in the file $2 and the last line $3.
+# Any other arguments are the demo's.
 expect() {
+  code=$1 output=$2 totals=$3
+  shift 3
   test "$(wc -c < "$work/dump")" -ge 50000000
   test "$(wc -l < "$work/dump")" -eq 0
   status=0
-  timeout 120 "$work/demo" --dump < "$work/dump" > "$work/output" 2> "$work/log" || status=$?
-  test "$status" -eq "$1"
-  cmp "$work/output" "$work/$2"
-  test "$(tail -n 1 "$work/log")" = "$3"
+  timeout 120 "$work/demo" --dump "$@" < "$work/dump" > "$work/output" 2> "$work/log" || status=$?
+  test "$status" -eq "$code"
+  cmp "$work/output" "$work/$output"
+  test "$(tail -n 1 "$work/log")" = "$totals"
 }
 
 # Writes $2 $1 times.
@@ -46,6 +49,7 @@ row 1 > "$work/dump"
 row 2 > "$work/meant"
 expect 1 meant "0 valid, 500000 repaired, 20000 left"
 test "$(grep -c ': unrepairable$' "$work/log")" -eq 20000
+expect 1 meant "0 valid, 500000 repaired, 20000 left" --skip log
 
 # One literal, with an escape in every few bytes and many counts to correct.
 literal() {
@@ -57,6 +61,28 @@ literal() {
 literal 1 > "$work/dump"
 literal 400 > "$work/meant"
 expect 0 meant "0 valid, 1 repaired, 0 left"
+
+# A skipped table, whose name isn't UTF-8, with 20,000 values that would each use up the budget.
+junk=$(printf 'caf\351')
+hopeless="'a:1:{$(repeated 200 'i:0;s:1:"ab";')}'"
+with_junk() {
+  printf 'INSERT INTO `%s` VALUES ' "$junk"
+  repeated 20000 "(1,$hopeless),"
+  printf "(0);INSERT INTO opt VALUES (1,'s:$1:\"ab\";');"
+}
+
+with_junk 1 > "$work/dump"
+with_junk 2 > "$work/meant"
+expect 0 meant "0 valid, 1 repaired, 0 left" --skip "$junk"
+
+# Many statements, and many names to skip.
+statements() {
+  repeated 600000 "INSERT INTO log_20000 VALUES (1,'s:1:\"ab\";');INSERT INTO log_20001 VALUES (1,'s:$1:\"ab\";');"
+}
+
+statements 1 > "$work/dump"
+statements 2 > "$work/meant"
+expect 0 meant "0 valid, 600000 repaired, 0 left" $(seq 20000 | sed 's/^/--skip log_/')
 
 # Parentheses that are never closed.
 { printf 'INSERT INTO t VALUES '; repeated 5000000 '(((((((((('; } > "$work/dump"
