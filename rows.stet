@@ -48,19 +48,22 @@ pub fn find_values(dump: [u8]) -> List<Place> fails Unclosed {
 // Leaves out the values of the tables that `skip` names. The whole dump is read first, so skipping
 // can't change where another table's rows are found, or let a dump through that's cut short.
 pub fn values_to_repair(dump: [u8], skip: [[u8]]) -> List<Place> fails Unclosed {
+  var places = find_values(dump)
+  if skip.is_empty() { return places }
+
   names = Set.of(skip.map(name => copy name))
-  var kept = List<Place>(), table: Table? = none, is_kept = true
-  for place in find_values(dump) {
+  var table: Table? = none, is_kept = true
+  places.retain(place => {
     // A name is looked up once for each statement, since many values may share a long one.
     if table != place.table {
       table = place.table
       is_kept = not names.has(place.table.name_in(dump))
     }
 
-    if is_kept { kept.push(place) }
-  }
+    is_kept
+  })
 
-  kept
+  places
 }
 
 // `next` hasn't been read yet, and `read_to` is the end of the lexeme before it.
