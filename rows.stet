@@ -18,6 +18,10 @@ spec fn Table.is_in(self, dump: [u8]) -> Bool { @start <= @last_part <= @end <= 
 
 fn Table.name_in(self, dump: [u8]) -> List<u8> { unquoted(dump[@last_part..@end]) }
 
+pub spec fn Table.is_skipped(self, dump: [u8], skip: [[u8]]) -> Bool {
+  dump.size <= Size.max_items() and @is_in(dump) and any name in skip { name == @name_in(dump) }
+}
+
 pub spec fn are_in_order_in(dump: [u8], places: [Place]) -> Bool {
   (every place in places {
     place.table.is_in(dump)
@@ -48,12 +52,22 @@ pub fn find_values(dump: [u8]) -> List<Place> fails Unclosed {
 // Leaves out the values of the tables that `skip` names. The whole dump is read first, so skipping
 // can't change where another table's rows are found, or let a dump through that's cut short.
 pub fn values_to_repair(dump: [u8], skip: [[u8]]) -> List<Place> fails Unclosed {
+  claim terminates
+  claim succeeds == find_values(dump) returns _
+  claim if find_values(dump) returns found {
+    succeeds and result == found.filter(place => not place.table.is_skipped(dump, skip))
+  }
+
+  claim if succeeds { are_in_order_in(dump, result) }
+
   var places = find_values(dump)
   if skip.is_empty() { return places }
 
   names = Set.of(skip.map(name => copy name))
   var table: Table? = none, is_kept = true
   places.retain(place => {
+    invariant if table is some(last) { is_kept == not last.is_skipped(dump, skip) }
+
     // A name is looked up once for each statement, since many values may share a long one.
     if table != place.table {
       table = place.table
