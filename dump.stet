@@ -4,7 +4,7 @@ part of recount
 
 import ./lexeme
 import ./literal { as_written, content_of, is_quoted }
-import ./rows { Place, values_to_repair }
+import ./rows { Place, find_values, values_to_repair }
 
 pub type Unclosed = lexeme.Unclosed
 pub type Enclosure = lexeme.Enclosure
@@ -45,6 +45,9 @@ pub fn repair_dump(dump: [u8], budget: Size = default_budget, skip: [[u8]] = [])
       and keep_list_sizes(result.corrections)
   }
 
+  // Skipping a table neither causes a failure nor hides one.
+  claim succeeds == find_values(dump) returns _
+
   // No value stops the others, and each is accounted for.
   claim if values_to_repair(dump, skip) returns places {
     succeeds and result.valid + result.entries.size == places.size
@@ -71,6 +74,28 @@ pub fn repair_dump(dump: [u8], budget: Size = default_budget, skip: [[u8]] = [])
     every each in result.corrections { is_in_repaired(each, places, result.entries) }
   }
 
+  // A skipped table's values are neither changed, counted nor reported.
+  claim if succeeds and find_values(dump) returns places {
+    every each in result.corrections {
+      any place in places {
+        not place.table.is_skipped(dump, skip) and is_change_to(each, dump, place, budget)
+      }
+    }
+  }
+
+  claim if succeeds and find_values(dump) returns places {
+    every entry in result.entries {
+      any place in places {
+        not place.table.is_skipped(dump, skip) and entry.is_about(dump, place, budget)
+      }
+    }
+  }
+
+  claim if succeeds and find_values(dump) returns places {
+    result.valid + result.entries.size
+      == places.count(place => not place.table.is_skipped(dump, skip))
+  }
+
   var corrections = List<Correction>(), valid = 0, entries = List<DumpEntry>()
   var line = 1, counted_to = 0
   places = values_to_repair(dump, skip)
@@ -90,6 +115,9 @@ pub fn repair_dump(dump: [u8], budget: Size = default_budget, skip: [[u8]] = [])
     }
 
     invariant every each in corrections { is_in_repaired(each, places, entries) }
+    invariant every each in corrections {
+      any other in places { is_change_to(each, dump, other, budget) }
+    }
 
     offset = place.literal.start
     line += dump[counted_to..offset].count(byte => byte == '\n')
@@ -110,6 +138,7 @@ pub fn repair_dump(dump: [u8], budget: Size = default_budget, skip: [[u8]] = [])
 
     moved = moved_by(changes, offset)
     proof one_more_value(corrections, moved, places, done, earlier, entries)
+    prove every each in moved { is_change_to(each, dump, place, budget) }
     spec listed = corrections
     corrections.append(moved)
     prove every at in 0..done {
@@ -214,7 +243,17 @@ spec fn DumpEntry.is_about(self, dump: [u8], place: Place, budget: Size) -> Bool
 spec fn is_moved(moved: Correction, from: Correction, offset: Int) -> Bool {
   moved.start == offset + from.start
     and moved.end == offset + from.end
-    and moved.actual == from.actual
+    and moved == Correction { ..from, start: moved.start, end: moved.end }
+}
+
+// Says that the correction is inside the value, and is one that its literal gets alone.
+spec fn is_change_to(correction: Correction, dump: [u8], place: Place, budget: Size) -> Bool {
+  literal = dump.slice(place.literal.start, place.literal.end) else return false
+  if literal.size > Size.max_items() or not is_quoted(literal) { return false }
+  (_, changes) = repair_literal(literal, budget) else return false
+  place.literal.start < correction.start
+    and correction.end < place.literal.end
+    and any change in changes { is_moved(correction, change, place.literal.start) }
 }
 
 // Says that the value is valid, or else has an entry, and has all of its corrections listed.

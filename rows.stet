@@ -19,6 +19,8 @@ spec fn Table.is_in(self, dump: [u8]) -> Bool { @start <= @last_part <= @end <= 
 fn Table.name_in(self, dump: [u8]) -> List<u8> { unquoted(dump[@last_part..@end]) }
 
 pub spec fn Table.is_skipped(self, dump: [u8], skip: [[u8]]) -> Bool {
+  opaque
+
   dump.size <= Size.max_items() and @is_in(dump) and any name in skip { name == @name_in(dump) }
 }
 
@@ -56,6 +58,10 @@ pub fn values_to_repair(dump: [u8], skip: [[u8]]) -> List<Place> fails Unclosed 
   claim succeeds == find_values(dump) returns _
   claim if find_values(dump) returns found {
     succeeds and result == found.filter(place => not place.table.is_skipped(dump, skip))
+  }
+
+  claim if succeeds and find_values(dump) returns found {
+    every place in result { found.has(place) and not place.table.is_skipped(dump, skip) }
   }
 
   claim if succeeds { are_in_order_in(dump, result) }
