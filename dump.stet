@@ -4,7 +4,7 @@ part of recount
 
 import ./lexeme
 import ./literal { as_written, content_of, is_quoted }
-import ./rows { Place, find_values, values_to_repair }
+import ./rows { Place, are_in_order_in, find_values, values_to_repair }
 
 pub type Unclosed = lexeme.Unclosed
 pub type Enclosure = lexeme.Enclosure
@@ -138,6 +138,9 @@ pub fn repair_dump(dump: [u8], budget: Size = default_budget, skip: [[u8]] = [])
 
     moved = moved_by(changes, offset)
     proof one_more_value(corrections, moved, places, done, earlier, entries)
+    prove every each in changes { each.start < each.end }
+    prove every each in moved { offset < each.start < each.end < place.literal.end }
+    prove every i in 0..changes.size { is_moved(moved[i], changes[i], offset) }
     prove every each in moved { is_change_to(each, dump, place, budget) }
     spec listed = corrections
     corrections.append(moved)
@@ -233,10 +236,13 @@ spec fn is_verdict_alone(literal: [u8], budget: Size, verdict: Verdict) -> Bool 
 
 spec fn DumpEntry.is_about(self, dump: [u8], place: Place, budget: Size) -> Bool {
   literal = dump.slice(place.literal.start, place.literal.end) else return false
+  if literal.size > Size.max_items() or not is_quoted(literal) { return false }
+  (verdict, _) = repair_literal(literal, budget) else return false
   @offset == place.literal.start
     and @line == 1 + dump[..@offset].count(byte => byte == '\n')
     and dump.slice(place.table.start, place.table.end) == @table
     and dump.slice(place.first_field.start, place.first_field.end) == @first_field
+    and identical(@verdict, verdict)
     and is_verdict_alone(literal, budget, @verdict)
 }
 
@@ -251,8 +257,7 @@ spec fn is_change_to(correction: Correction, dump: [u8], place: Place, budget: S
   literal = dump.slice(place.literal.start, place.literal.end) else return false
   if literal.size > Size.max_items() or not is_quoted(literal) { return false }
   (_, changes) = repair_literal(literal, budget) else return false
-  place.literal.start < correction.start
-    and correction.end < place.literal.end
+  place.literal.start < correction.start < correction.end < place.literal.end
     and any change in changes { is_moved(correction, change, place.literal.start) }
 }
 

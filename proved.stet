@@ -1,6 +1,9 @@
 // Rules that compare two calls of the package.
 
-import ./recount { Outcome, Problem, repair }
+import ./recount {
+  Outcome, Problem, has_the_same_correction, has_the_same_entry, repair, repair_dump,
+}
+import ./rows { Place, find_values, values_to_repair }
 import ./search { more_steps_find_the_same }
 
 type Answer = returned(Outcome) | failed(Problem)
@@ -18,4 +21,51 @@ pub fn a_larger_budget_changes_nothing(text: [u8], small: Size, large: Size) -> 
   second = answer(text, large)
   proof more_steps_find_the_same(text, small, large)
   proof_only(first is :returned(:out_of_budget(_)) or identical(first, second))
+}
+
+// A value that `other` doesn't skip gets every entry and correction that it gets with `one`. So if
+// neither skips it, it gets the same with both.
+pub fn skipping_changes_no_other_value(
+  dump: [u8],
+  budget: Size,
+  one: [[u8]],
+  other: [[u8]],
+  at: Size,
+) -> ProofOnly<Bool> {
+  claim if succeeds { result }
+
+  places = find_values(dump)
+  place = places.get(at) else return proof_only(true)
+  first = repair_dump(dump, budget, one)
+  second = repair_dump(dump, budget, other)
+  spec is_kept = not place.table.is_skipped(dump, other)
+  kept = values_to_repair(dump, other)
+  prove if is_kept { kept.has(place) }
+  prove every entry in first.entries {
+    if is_kept and entry.offset == place.literal.start {
+      any same in second.entries { identical(same, entry) }
+    }
+  } by {
+    has_the_same_entry(dump, budget, places, place, entry, second)
+  }
+
+  prove every each in first.corrections {
+    if is_kept and place.literal.start <= each.start < place.literal.end {
+      second.corrections.has(each)
+    }
+  } by {
+    has_the_same_correction(dump, budget, places, place, each, second)
+  }
+
+  proof_only(
+    not is_kept
+      or ((every entry in first.entries {
+        if entry.offset == place.literal.start {
+          any same in second.entries { identical(same, entry) }
+        }
+      })
+        and every each in first.corrections {
+          if place.literal.start <= each.start < place.literal.end { second.corrections.has(each) }
+        })
+  )
 }
