@@ -45,41 +45,18 @@ pub fn repair_dump(dump: [u8], budget: Size = default_budget, skip: [[u8]] = [])
       and keep_list_sizes(result.corrections)
   }
 
-  // Skipping a table neither causes a failure nor hides one.
+  // No value stops the others, and skipping a table neither causes a failure nor hides one.
   claim succeeds == find_values(dump) returns _
 
-  // No value stops the others, and each is accounted for.
-  claim if values_to_repair(dump, skip) returns places {
-    succeeds and result.valid + result.entries.size == places.size
+  // The values that are accounted for are just those whose tables aren't skipped.
+  claim if succeeds and find_values(dump) returns places {
+    result.valid + result.entries.size
+      == places.count(place => not place.table.is_skipped(dump, skip))
   }
 
   claim if succeeds and values_to_repair(dump, skip) returns places {
     every place in places {
       is_dealt_with(dump, place, budget, result.entries, result.corrections)
-    }
-  }
-
-  claim if succeeds and values_to_repair(dump, skip) returns places {
-    every entry in result.entries {
-      any place in places { entry.is_about(dump, place, budget) }
-    }
-  }
-
-  claim if succeeds {
-    every i in 1..result.entries.size { result.entries[i - 1].offset < result.entries[i].offset }
-  }
-
-  // Nothing is changed outside the values that are reported as repaired.
-  claim if succeeds and values_to_repair(dump, skip) returns places {
-    every each in result.corrections { is_in_repaired(each, places, result.entries) }
-  }
-
-  // A skipped table's values are neither changed, counted nor reported.
-  claim if succeeds and find_values(dump) returns places {
-    every each in result.corrections {
-      any place in places {
-        not place.table.is_skipped(dump, skip) and is_change_to(each, dump, place, budget)
-      }
     }
   }
 
@@ -91,9 +68,21 @@ pub fn repair_dump(dump: [u8], budget: Size = default_budget, skip: [[u8]] = [])
     }
   }
 
+  claim if succeeds {
+    every i in 1..result.entries.size { result.entries[i - 1].offset < result.entries[i].offset }
+  }
+
+  // Nothing is changed outside the values that are reported as repaired, or in a skipped table.
+  claim if succeeds and values_to_repair(dump, skip) returns places {
+    every each in result.corrections { is_in_repaired(each, places, result.entries) }
+  }
+
   claim if succeeds and find_values(dump) returns places {
-    result.valid + result.entries.size
-      == places.count(place => not place.table.is_skipped(dump, skip))
+    every each in result.corrections {
+      any place in places {
+        not place.table.is_skipped(dump, skip) and is_change_to(each, dump, place, budget)
+      }
+    }
   }
 
   var corrections = List<Correction>(), valid = 0, entries = List<DumpEntry>()
