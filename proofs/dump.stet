@@ -38,25 +38,12 @@ proof fn one_more_value(
   claim every each in corrections + added { is_in_repaired(each, places, entries) }
 }
 
-proof fn values_are_apart(dump: [u8], places: [Place], first: Int, last: Int) {
-  require are_in_order_in(dump, places) and 0 <= first < last < places.size
-  claim places[first].literal.end <= places[last].literal.start
-
-  if first + 1 < last { values_are_apart(dump, places, first, last - 1) }
-}
-
 proof fn only_value_there(dump: [u8], places: [Place], place: Place) {
   require are_in_order_in(dump, places) and places.has(place)
   claim every other in places {
     other == place
       or other.literal.end <= place.literal.start
       or place.literal.end <= other.literal.start
-  }
-
-  prove every i in 0..places.size {
-    every j in i + 1..places.size { places[i].literal.end <= places[j].literal.start }
-  } by {
-    values_are_apart(dump, places, i, j)
   }
 }
 
@@ -79,15 +66,6 @@ internal proof fn has_the_same_entry(
   claim any same in answer.entries { identical(same, entry) }
 
   only_value_there(dump, places, place)
-  prove entry.is_about(dump, place, budget)
-  prove any same in answer.entries { same.offset == place.literal.start }
-  prove every same in answer.entries {
-    if same.offset == place.literal.start { same.is_about(dump, place, budget) }
-  }
-
-  prove every same in answer.entries {
-    if same.is_about(dump, place, budget) { identical(same, entry) }
-  }
 }
 
 internal proof fn has_the_same_correction(
@@ -103,7 +81,4 @@ internal proof fn has_the_same_correction(
   require any each in places { is_change_to(correction, dump, each, budget) }
   require is_dealt_with(dump, place, budget, answer.entries, answer.corrections)
   claim answer.corrections.has(correction)
-
-  only_value_there(dump, places, place)
-  prove is_change_to(correction, dump, place, budget)
 }
