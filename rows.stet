@@ -54,6 +54,7 @@ pub fn find_values(dump: [u8]) -> List<Place> fails Unclosed {
 // Leaves out the values of the tables that `skip` names. The whole dump is read first, so skipping
 // can't change where another table's rows are found, or let a dump through that's cut short.
 pub fn values_to_repair(dump: [u8], skip: [[u8]]) -> List<Place> fails Unclosed {
+  claim never panics
   claim terminates
   claim succeeds == find_values(dump) returns _
   claim if find_values(dump) returns found {
@@ -80,6 +81,8 @@ pub fn values_to_repair(dump: [u8], skip: [[u8]]) -> List<Place> fails Unclosed 
       is_kept = not names.has(place.table.name_in(dump))
     }
 
+    // Without this step, the proof needs a long search.
+    prove is_kept == not place.table.is_skipped(dump, skip)
     is_kept
   })
 
