@@ -64,9 +64,15 @@ The demo writes the new dump to standard output. On standard error it gives a li
 |-|-|
 | 0 | No value is left damaged. |
 | 1 | The new dump is whole, but the listed values are still as they were in replaced.sql. Mend them there and run it again, or load new.sql and mend them in the database. |
-| 2 | A literal, a backtick, a comment or a row is never closed, as in a dump that was cut short. It says where that opens, and writes no dump. It also exits with 2 if reading or writing fails. |
+| 2 | A literal, a backtick, a comment or a row is never closed, as in a dump that was cut short. It says where that opens, and writes no dump. It also exits with 2 if reading or writing fails, or if `--skip` has no name after it or comes without `--dump`. |
 
-In a program, call `repair_dump(dump)`, or `repair_dump(dump, budget: n)`:
+**To skip a table** that's full of junk, name it with `--skip`, as many times as you need:
+
+    tmp/demo --dump --skip wp_sessions --skip wp_log < replaced.sql > new.sql
+
+Its rows are copied as they are, and nothing in them is searched, corrected, counted or reported, so the totals and the exit code go by the other tables. Give just the last part of its name, without backticks or quotes: `log` skips `` `log` `` and `shop.log`, but not `Log`. There are no patterns, and a name that matches no table does no harm. The dump must still be whole, so a literal or a row that's never closed is a failure even in a skipped table.
+
+In a program, call `repair_dump(dump)`. You can add `budget: n`, or the tables to skip, as in `repair_dump(dump, skip: ["wp_sessions", "wp_log"])`.
 
 ```stet
 import io
@@ -85,13 +91,13 @@ fn main() {
 }
 ```
 
-A *value* is a literal that's a whole field of a row after `INSERT` or `REPLACE … INTO … VALUES`, perhaps after one word such as `_binary`, and whose unescaped content begins with an opening that states a count. Each gets the answer that `repair` gives that content, with the whole budget to itself, so the four limits above apply. Only `:repaired` values are rewritten: their counts change, and every escape stays as written. If a count to be corrected is itself written with a backslash, the value is `:doubtful` instead, with the same reading.
+A *value* is a literal outside the skipped tables that's a whole field of a row after `INSERT` or `REPLACE … INTO … VALUES`, perhaps after one word such as `_binary`, and whose unescaped content begins with an opening that states a count. Each gets the answer that `repair` gives that content, with the whole budget to itself, so the four limits above apply. Only `:repaired` values are rewritten: their counts change, and every escape stays as written. If a count to be corrected is itself written with a backslash, the value is `:doubtful` instead, with the same reading.
 
 `answer.corrections` have their places in the dump that you gave. Each value that isn't valid has an entry, in order, with the `offset` and `line` of its opening quote, its `table` and its row's `first_field` as they're written, and its `verdict`. That's `:repaired`, a warning with its readings of the unescaped content, `:unrepairable` or `:too_deep`. Entries borrow from the dump that you gave, so keep it while you use them.
 
-**Only MySQL's quoting is read, so other databases' dumps aren't safe.** In PostgreSQL's or SQLite's, a backslash is an ordinary byte, so a good value that holds one can be made bad with no warning. The same goes for a dump that's meant for MySQL's `NO_BACKSLASH_ESCAPES`, or is in an encoding such as GBK or Shift JIS, where a backslash can be half of a character. Counts measure the bytes in the dump, so make it in the character set that your application connects with. Values in hex, or in any other form of statement, are neither repaired nor reported. NOTES.md has the details.
+**Only MySQL's quoting is read, so other databases' dumps aren't safe.** In PostgreSQL's or SQLite's, a backslash is an ordinary byte, so a good value that holds one can be made bad with no warning. The same goes for a dump that's meant for MySQL's `NO_BACKSLASH_ESCAPES`, or is in an encoding such as GBK or Shift JIS, where a backslash can be half of a character. Counts measure the bytes in the dump, so make it in the character set that your application connects with. Values in hex, or in any other form of statement, are neither repaired nor reported. A UTF-8 byte order mark at the very start is passed over and kept. NOTES.md has the details.
 
-Time grows in proportion to the dump. One of 50 MB on a single line, with a million small values, half of them stale, takes about 2 seconds and 270 MB. But each value that uses up the default budget adds over half a second, so pass a smaller one if many do.
+Time grows in proportion to the dump. One of 50 MB on a single line, with a million small values, half of them stale, takes about 2 seconds and 280 MB. But each value that uses up the default budget adds over half a second, so if many do, skip their table or pass a smaller budget.
 
 ## How sure it is
 **Proved**, for every text and budget. These are about calls that return: `repair` and `repair_dump` aren't proved never to panic, or to end.
@@ -105,13 +111,15 @@ Time grows in proportion to the dump. One of 50 MB on a single line, with a mill
 - The two readings of `:tied` have equally many corrections, and the first of `:ambiguous` has fewer than the other.
 - The answer follows from what the search found, unless it fails with `:too_deep`. It's `:tied` if two readings with equal doubts and corrections meet on the way to the best one. Otherwise it's `:doubtful` if the best has doubts, `:ambiguous` if a second without doubts meets it, and `:repaired` if none does, unless a length is found unread inside a stale string, or found not to fit inside a string that the reading leaves alone. Either is `:doubtful` too, with the same reading. Where readings meet, the search keeps the best, and remembers that there was another with as few doubts. That it tries every reading, counts their doubts rightly, and finds every unread length, every string that's left alone and every length in one that doesn't fit, is only tested.
 
-**Proved of a dump**, likewise. That the reader finds just the values, with the right table and first field, and fails just when and where it should, is only tested.
+**Proved of a dump**, likewise. That the reader finds just the values, with the right table and first field, and fails just when and where it should, is only tested. So is working out a table's name from how it's written.
 - Reading a dump for its values always ends, and never panics. If it succeeds, no value's warning or failure makes `repair_dump` fail.
 - A literal's content is what MySQL's escapes stand for, as literal.stet spells them out. Where a literal ends is only tested.
 - The new dump is the old one with the listed corrections made, and nothing else. No byte that isn't a digit is added, lost or changed, and no correction is of a list's or an object's size.
 - Each correction is inside a value that's reported as repaired, and all of such a value's corrections are listed.
-- Each value that's found is either valid and counted, or has one entry. The entries are in order, and each has its quote's offset and line.
+- Each value that's found outside the skipped tables is either valid and counted, or has one entry. The entries are in order, and each has its quote's offset and line.
 - An entry's verdict and readings are those that `repair` gives its content with the whole budget, or else it's `:doubtful` because a count to be corrected is written with a backslash. Telling when one is, is only tested.
+- A value is skipped exactly when its table's name is in the list. Nothing is changed, counted or reported but values that aren't skipped.
+- Which tables are skipped makes no difference to whether the dump fails, or to the entry and the corrections of a value that isn't skipped.
 
 **Checked on every call.** The package panics if one of these is false.
 - Each correction replaces a whole number by a different one, and they're in the order of the text.
@@ -125,5 +133,6 @@ Time grows in proportion to the dump. One of 50 MB on a single line, with a mill
 - That the search misses no reading and counts doubts as NOTES.md says. So it's only tested that the best reading wins, that every tie and every second reading without doubts is noticed, and that `:unrepairable` is right, as it's given without a search for text that was cut short. It's compared with a model that knows every token and lists every reading, on 40,000 small and misleading texts, some 50,000 small replacements, and some 45,000 edits of one byte. On 4,000 of those texts, and on crowded settings that get a warning, every budget is tried until one is enough.
 - That a repair gives what a careful search and replace would have written, with no entries merged or split, on 5,000 generated settings and a few large ones. On some 40,000 replacements in settings that are crowded so as to mislead it, a different text is never called repaired. Nor is it on some 13,000 settings that are serialized in the middle of a string or a payload, or on 10,000 that go through two replacements which may cancel out.
 - That a repaired dump loads as the old one does, but for its repaired values, and that repairing it again changes nothing. Those are tried, and the whole answer is compared with a model's, on 2,000 generated dumps, 4,000 damaged ones and some 16,000 short runs of syntax. The model does the loading too, so nothing has been compared with MySQL itself.
-- That dumps of 50 MB on one line finish: with many rows, with one long row and with one long literal.
+- That a skipped table's rows come back whole, and those around them get the answer that they would with nothing skipped, on 1,000 generated dumps. On 2,000 more with tables skipped, half of them damaged, the whole answer is compared with the model's.
+- That dumps of 50 MB on one line finish: with many rows, with one long row, with one long literal, with 20,000 skipped values that would each use up the budget, and with 20,000 names to skip.
 - The limit of 4,096 levels, `Value.get` and the demo, and that the default budget repairs 5 MB. Time and memory were measured by hand.
