@@ -16,7 +16,11 @@ spec fn Span.is_in(self, dump: [u8]) -> Bool { @start <= @end <= dump.size }
 
 spec fn Table.is_in(self, dump: [u8]) -> Bool { @start <= @last_part <= @end <= dump.size }
 
-fn Table.name_in(self, dump: [u8]) -> List<u8> { unquoted(dump[@last_part..@end]) }
+fn Table.name_in(self, dump: [u8]) -> List<u8> {
+  require @last_part <= @end <= dump.size
+
+  unquoted(dump[@last_part..@end])
+}
 
 pub spec fn Table.is_skipped(self, dump: [u8], skip: [[u8]]) -> Bool {
   opaque
@@ -81,7 +85,7 @@ pub fn values_to_repair(dump: [u8], skip: [[u8]]) -> List<Place> fails Unclosed 
       is_kept = not names.has(place.table.name_in(dump))
     }
 
-    // Without this step, the proof needs a long search.
+    // The answer that's remembered is right for this value too.
     prove is_kept == not place.table.is_skipped(dump, skip)
     is_kept
   })
