@@ -100,26 +100,30 @@ A *value* is a literal outside the skipped tables that's a whole field of a row 
 Time grows in proportion to the dump. One of 50 MB on a single line, with a million small values, half of them stale, takes about 2 seconds and 280 MB. But each value that uses up the default budget adds over half a second, so if many do, skip their table or pass a smaller budget.
 
 ## How sure it is
-**Proved**, for every text and budget. These are about calls that return: `repair` and `repair_dump` aren't proved never to panic, or to end.
-- `parse` returns only a value that the text spells, by the grammar in grammar.stet, and calls no text that spells one malformed. It always ends, and can only panic by running out of stack or memory. It may fail with `:too_deep`, and when it does so is only tested.
+**Proved**, for every text and budget. The proofs limit what a repair can change. They don't say that it finds the text that you meant, or any text: that the search misses no reading, and that `:unrepairable` is right, are only tested. Nor are `repair` and `repair_dump` proved to end, or never to panic.
+- `parse` returns only a value that the text spells, by the grammar in grammar.stet, and never calls such a text malformed. It always ends, and can only panic by running out of stack or memory. When it fails with `:too_deep` is only tested.
 - Text comes back as `:valid` exactly when `parse` accepts it, and is then unchanged.
 - Every reading's text is the input with the listed corrections made, and nothing else. No byte that isn't a digit is ever added, lost or changed.
-- Each correction stands where a count of its kind does, as between `s:` and `:"`. So the 30 of `12:30:45` is never touched. Telling that from content that looks the same is checked on every call.
+- Each correction stands where a count of its kind does, as between `s:` and `:"`. So the 30 of `12:30:45` is never touched. That it's a real count, and not content that looks like one, is checked on every call.
 - A `:repaired` or `:ambiguous` reading changes no list's or object's size.
 - Every reading's value is what `parse` makes of its text.
 - The search takes no more steps than its budget. The answer is `:out_of_budget` exactly when the search has spent them all and isn't over. Any other answer, or failure, is the same with every larger budget.
 - The two readings of `:tied` have equally many corrections, and the first of `:ambiguous` has fewer than the other.
-- The answer follows from what the search found, unless it fails with `:too_deep`. It's `:tied` if two readings with equal doubts and corrections meet on the way to the best one. Otherwise it's `:doubtful` if the best has doubts, `:ambiguous` if a second without doubts meets it, and `:repaired` if none does, unless a length is found unread inside a stale string, or found not to fit inside a string that the reading leaves alone. Either is `:doubtful` too, with the same reading. Where readings meet, the search keeps the best, and remembers that there was another with as few doubts. That it tries every reading, counts their doubts rightly, and finds every unread length, every string that's left alone and every length in one that doesn't fit, is only tested.
+- When the search finishes with a reading, the answer follows from what it found, unless it fails with `:too_deep`. Counting doubts, and spotting a length that looks stale, are only tested.
+  - A tie for the best reading is `:tied`.
+  - Otherwise, two readings without doubts are `:ambiguous`.
+  - A single reading without doubts is `:repaired`, unless a length that looks stale is left in it.
+  - Anything else is `:doubtful`.
 
-**Proved of a dump**, likewise. That the reader finds just the values, with the right table and first field, and fails just when and where it should, is only tested. So is working out a table's name from how it's written.
-- Reading a dump for its values always ends, and never panics. If it succeeds, no value's warning or failure makes `repair_dump` fail.
-- A literal's content is what MySQL's escapes stand for, as literal.stet spells them out. Where a literal ends is only tested.
-- The new dump is the old one with the listed corrections made, and nothing else. No byte that isn't a digit is added, lost or changed, and no correction is of a list's or an object's size.
+**Proved of a dump**, for the values that are found in it. Finding them is only tested, and one that's missed is neither repaired nor reported. It's also only tested that each gets the right table name and first field, and that the dump fails just when something is never closed.
+- Looking for the values always ends, and never panics. Once they're found, no value's warning or failure makes `repair_dump` fail.
+- A literal's escapes are undone by MySQL's rules, as literal.stet spells them out.
+- The new dump is the old one with the listed corrections made, and nothing else. No byte that isn't a digit is added, lost or changed, and no list's or object's size is changed.
 - Each correction is inside a value that's reported as repaired, and all of such a value's corrections are listed.
-- Each value that's found outside the skipped tables is either valid and counted, or has one entry. The entries are in order, and each has its quote's offset and line.
-- An entry's verdict and readings are those that `repair` gives its content with the whole budget, or else it's `:doubtful` because a count to be corrected is written with a backslash. Telling when one is, is only tested.
-- A value is skipped exactly when its table's name is in the list. Nothing is changed, counted or reported but values that aren't skipped.
-- Which tables are skipped makes no difference to whether the dump fails, or to the entry and the corrections of a value that isn't skipped.
+- Each value outside the skipped tables is either valid and counted, or has one entry. The entries are in order, and each has its opening quote's offset and line.
+- An entry has the verdict and readings that `repair` gives its content with the whole budget. The one exception is that `:repaired` becomes `:doubtful` if a count to be corrected is written with a backslash. Spotting that backslash is only tested.
+- A value is skipped exactly when its table's name is in the list. Only values that aren't skipped are changed, counted or reported.
+- Which tables you skip makes no difference to whether the dump fails, or to the entry and the corrections of a value that isn't skipped.
 
 **Checked on every call.** The package panics if one of these is false.
 - Each correction replaces a whole number by a different one, and they're in the order of the text.
