@@ -224,3 +224,44 @@ test "what's never closed is a failure in a skipped table too" {
   expect repair_dump(dump, skip: ["log"]) fails Unclosed(given)
     and given == Unclosed { what, offset }
 }
+
+const stale_row = `INSERT INTO t VALUES (1,'s:1:"ab";');`
+
+test "a trigger's string doesn't hide the values after it" {
+  (color, offset) = each(("#fff", 170), ("red", 169))
+  dump = [
+    "DELIMITER ;;",
+    "/*!50003 CREATE*/ /*!50003 TRIGGER d BEFORE INSERT ON jobs FOR EACH ROW "
+      + "SET NEW.cron = '*/5 * * * *' */;;",
+    "DELIMITER ;",
+    "INSERT INTO `opt` VALUES (1,'{color}')," + `(2,'s:8:\"new.example\";');`,
+  ].join("\n")
+  answer = repair_dump(dump)
+  expect answer.dump == dump.replace("s:8:", "s:11:").bytes
+  expect changes(answer) == [(offset + 3, offset + 4, 11)] and answer.valid == 0
+  expect places(answer) == [(offset, 4, "`opt`", "2")] and verdicts(answer) == [:repaired]
+}
+
+test "an executable comment ends outside its literals, names and comments, and holds no rows" {
+  (comment, start) = each(
+    ("/*!50001 VIEW v AS SELECT \"*/\" AS `a*/'` */;", 72),
+    ("/*M!100100 SET @a = '*/' */;", 56),
+    ("/*!50003 BEGIN /* don't */ SET @a = '*/'; -- it's */5\nEND */;", 89),
+    (`/*M!999999\- enable the sandbox mode */`, 67),
+    ("/* it's */", 38),
+    ("/*! SELECT 1; {stale_row} */;", 83),
+  )
+  expect changes(repair_dump("{comment}\n{stale_row}")) == [(start, start + 1, 2)]
+}
+
+test "an executable comment that's never closed fails at the innermost thing that's open" {
+  (dump, what, offset) = each(
+    ("/*! SET @a = '*/';", Enclosure.comment, 0),
+    ("/*! SET @a = 'b */;", Enclosure.literal, 13),
+    ("/*! SET `a */;", Enclosure.name, 8),
+    ("/*! SET /*! a;", Enclosure.comment, 8),
+    ("/*! SET /*! a */;", Enclosure.comment, 0),
+    ("/*M! SET -- a */;", Enclosure.comment, 0),
+  )
+  expect repair_dump(dump) fails Unclosed(given) and given == Unclosed { what, offset }
+}
