@@ -209,3 +209,53 @@ test "a skipped table's rows come back as they were, and change nothing for thos
 
   expect repairs >= 1_000
 }
+
+// A trigger or a view, whose strings, names and comments are full of syntax.
+fn some_executable_comment(edit rng: Rng) -> Text {
+  syntax: List<Text> = ["*/", "*/", "/*", "/*!", "'", `"`, "`", `\`, "#", "--", ";", "(", "\n"]
+  var text = one_of(edit rng, ["/*!50003 TRIGGER", "/*M!100100 VIEW", "/*!"])
+  for _ in 0..rng.below(6) {
+    junk = List.filled_by(rng.below(5), _ => one_of(edit rng, syntax)).join("")
+    parts: List<Text> = [
+      some_literal(edit rng, junk),
+      "`" + junk.replace("`", "``") + "`",
+      "/*" + junk.replace("*/", "* /") + " */",
+      one_of(edit rng, ["#", "--"]) + junk.replace("\n", "") + "\n",
+      ";" + some_statement(edit rng),
+    ]
+    text.add(" " + one_of(edit rng, parts))
+  }
+
+  text + "*/"
+}
+
+test "whatever a trigger or a view holds, the rows get what they would with a blank in its place" {
+  var rng = random.new(7), repairs = 0
+  for _ in 0..1_000 {
+    (plain, comment) = (some_dump(edit rng), some_executable_comment(edit rng))
+    pieces = pieces_of(plain)
+    at = pieces[rng.below(pieces.size)].start
+    dump = plain[..at] + comment + plain[at..]
+    answer = repair_dump(dump, budget)
+    blanked = plain[..at] + " ".repeat(comment.size) + plain[at..]
+    expected = repair_dump(blanked, budget)
+    expect answer.corrections == expected.corrections and answer.valid == expected.valid
+    expect answer.entries.map(each => (each.offset, each.verdict))
+      == expected.entries.map(each => (each.offset, each.verdict))
+    repairs += checked_repairs(dump) else panic("it's refused")
+  }
+
+  expect repairs >= 1_000
+}
+
+test "every short run of syntax in a comment gets the model's answer" {
+  syntax: List<Text> = ["", "*/", "/*", "/*!", "*", "/", "'", "`", `\`, "#", "--", "\n"]
+  opening = each("/*!", "/*M!1", "/*m!", "/* !")
+  for a in syntax {
+    for b in syntax {
+      for c in syntax {
+        _ = checked_repairs(opening + a + b + c + `*/INSERT INTO t VALUES ('s:1:"ab";')`)
+      }
+    }
+  }
+}

@@ -50,27 +50,52 @@ fn is_wordy(byte: u8) -> Bool {
   byte.is_letter() or byte.is_digit() or byte > 127 or "_$".has(byte)
 }
 
+// Returns where the whitespace, plain comment or piece at `start` ends, and any piece.
+fn step_from(dump: [u8], start: Size) -> (Size, Piece?) {
+  var at = start + 1
+  if dump[start] == '#' or dump[start..].starts_with("--") {
+    while at < dump.size and dump[at] != '\n' { at += 1 }
+    (at, none)
+  } else if dump[start..].starts_with("/*") {
+    while not dump[start + 2..max(at, start + 2)].ends_with("*/") {
+      if at == dump.size { fail Unclosed { what: :comment, offset: start } }
+      at += 1
+    }
+
+    (at, none)
+  } else if dump[start] is '\'' | '"' | '`' {
+    piece = quoted_piece(dump, start)
+    (piece.end, piece)
+  } else if is_wordy(dump[start]) {
+    while at < dump.size and is_wordy(dump[at]) { at += 1 }
+    (at, Piece { sort: :word, start, end: at, text: dump[start..at] })
+  } else if dump[start].is_space() or dump[start] == 11 {
+    (at, none)
+  } else {
+    (at, Piece { sort: :symbol, start, end: at, text: dump[start..at] })
+  }
+}
+
+// Returns where the executable comment at `start` ends.
+fn executable_end(dump: [u8], start: Size) -> Size {
+  var at = start + 2
+  while not dump[at..].starts_with("*/") {
+    if at == dump.size { fail Unclosed { what: :comment, offset: start } }
+    at = step_from(dump, at).0
+  }
+
+  at + 2
+}
+
 pub fn pieces_of(dump: [u8]) -> List<Piece> {
   var pieces = List<Piece>(), at = if dump.starts_with("\u{feff}") { 3 } else { 0 }
   while at < dump.size {
-    start = at
-    at += 1
-    if dump[start] == '#' or dump[start..].starts_with("--") {
-      while at < dump.size and dump[at] != '\n' { at += 1 }
-    } else if dump[start..].starts_with("/*") {
-      while not dump[start + 2..max(at, start + 2)].ends_with("*/") {
-        if at == dump.size { fail Unclosed { what: :comment, offset: start } }
-        at += 1
-      }
-    } else if dump[start] is '\'' | '"' | '`' {
-      piece = quoted_piece(dump, start)
-      at = piece.end
-      pieces.push(piece)
-    } else if is_wordy(dump[start]) {
-      while at < dump.size and is_wordy(dump[at]) { at += 1 }
-      pieces.push(Piece { sort: :word, start, end: at, text: dump[start..at] })
-    } else if not dump[start].is_space() and dump[start] != 11 {
-      pieces.push(Piece { sort: :symbol, start, end: at, text: dump[start..at] })
+    if dump[at..].starts_with("/*!") or dump[at..].starts_with("/*M!") {
+      at = executable_end(dump, at)
+    } else {
+      (end, found) = step_from(dump, at)
+      if found is some(piece) { pieces.push(piece) }
+      at = end
     }
   }
 
