@@ -22,6 +22,7 @@
 16. Time grows in proportion to the dump, even one of 50 MB on a single line.
 17. A skipped table's rows come back byte for byte. They hold no values, so nothing in them is searched, corrected, counted or reported.
 18. Skipping a table never changes what's done to, or reported of, a value in another table. Offsets and lines count from the start of the whole dump.
+19. What a trigger's or view's properly quoted strings hold never changes what's done to my rows.
 
 ## Other rules
 - Only the quoted format is read: `s:5:"hello";`, and not SPEC.md's `s:5:hello`.
@@ -42,11 +43,12 @@
 - A table is a word, a name in backticks or a literal, or several of those joined by dots. A word is made of letters, digits, `_`, `$` and bytes above 127. A doubled backtick doesn't close a name, and a backslash in one is an ordinary byte.
 - A name to skip is compared, byte for byte, with the last part of a statement's table, once its backticks or quotes are undone. A part in quotes has its escapes undone, like any literal. A name that matches no table, or is given twice, does no harm.
 - A UTF-8 byte order mark at the very start of a dump is passed over and kept, and counts in offsets. Anywhere else, its bytes are part of a word.
+- Inside a comment that opens with `/*!` or `/*M!`, literals, backticks and comments count as they do outside, and it ends at the first `*/` that's in none of them. Any `/*` inside it opens a plain comment. If something inside it is never closed, the failure is where that opens. It holds no rows and ends no statement.
 - An `INSERT` that has no `INTO`, has `VALUE`, `ROW(…)` or `SET`, or stands inside `/*! … */` is passed over with no report.
 - Any words may stand before `INTO`. Only parenthesized lists and `PARTITION` may stand between the table and `VALUES`, so the `VALUES(v)` of `ON DUPLICATE KEY UPDATE` isn't a row. The rows end at the first one that no comma and row follow.
 - A list of columns or any other parenthesis that's left open isn't a failure, unless it's in a row.
 - `DELIMITER` means nothing, so an `INSERT` that follows a `;` in a stored procedure's body is read like any other.
-- `--` always starts a comment, though MySQL needs whitespace after it, so a row such as `(5--3,'x')` is misread. Only an LF ends a `--` or `#` comment.
+- `--` always starts a comment, though MySQL needs whitespace after it, so a row such as `(5--3,'x')` is misread, and inside `/*! … */` it hides a `*/` on the same line. Only an LF ends a `--` or `#` comment.
 - A first field is given with any word before it and any comment inside it, and may be empty.
 - Only a backslash among a count's own digits makes a value `:doubtful`. One before a colon beside the count doesn't.
 - The demo cuts a table or a first field at 1,000 bytes. With `--dump`, it also exits with 2 if it can't read its input or write all of its output.

@@ -1,14 +1,16 @@
-// Splits a MySQL dump into lexemes, and passes over the whitespace and comments between them.
+// Splits a MySQL dump into lexemes, and passes over the whitespace and comments between them. An
+// executable comment, which opens with `/*!` or `/*M!`, holds SQL, and so has lexemes of its own.
 
 import ./literal { content_of, is_quoted, literal_size }
 
 // A :name stands in backticks. A :symbol is one byte that's no part of anything else.
 pub type Kind = word | name | literal | symbol(u8) | end_of_dump
 
-pub data Lexeme { kind: Kind, start: Size, end: Size }
+// If it stands in an executable comment, `comment` is where that opens.
+pub data Lexeme { kind: Kind, start: Size, end: Size, comment: Size? }
 
 pub spec fn Lexeme.is_in(self, dump: [u8]) -> Bool {
-  if @kind is :end_of_dump { return @start == @end == dump.size }
+  if @kind is :end_of_dump { return @start == @end == dump.size and @comment is none }
   @start < @end <= dump.size and (@kind is not :literal or is_quoted(dump[@start..@end]))
 }
 
@@ -27,28 +29,38 @@ Unclosed is Shown {
 const byte_order_mark: [u8; 3] = [0xef, 0xbb, 0xbf]
 
 pub fn first_lexeme(dump: [u8]) -> Lexeme fails Unclosed {
-  lexeme_from(dump, if dump.starts_with(byte_order_mark) { byte_order_mark.size } else { 0 })
+  lexeme_from(dump, if dump.starts_with(byte_order_mark) { byte_order_mark.size } else { 0 }, none)
+}
+
+pub fn lexeme_after(dump: [u8], last: Lexeme) -> Lexeme fails Unclosed {
+  require last.end <= dump.size
+
+  lexeme_from(dump, last.end, last.comment)
 }
 
 // Returns the first lexeme at or after `from`.
-pub fn lexeme_from(dump: [u8], from: Size) -> Lexeme fails Unclosed {
+fn lexeme_from(dump: [u8], from: Size, open_comment: Size?) -> Lexeme fails Unclosed {
   require from <= dump.size
   claim if succeeds { from <= result.start and result.is_in(dump) }
 
-  start = after_blanks(dump, from)
+  (start, comment) = after_blanks(dump, from, open_comment)
   rest = dump[start..]
-  first = rest.first() else return Lexeme { kind: :end_of_dump, start, end: start }
+  first = rest.first() else {
+    if comment is some(offset) { fail Unclosed { what: :comment, offset } }
+    return Lexeme { kind: :end_of_dump, start, end: start, comment }
+  }
+
   if first is '\'' | '"' {
     size = literal_size(rest) else fail Unclosed { what: :literal, offset: start }
-    Lexeme { kind: :literal, start, end: start + size }
+    Lexeme { kind: :literal, start, end: start + size, comment }
   } else if first == '`' {
     size = name_size(rest) else fail Unclosed { what: :name, offset: start }
-    Lexeme { kind: :name, start, end: start + size }
+    Lexeme { kind: :name, start, end: start + size, comment }
   } else if is_in_words(first) {
     size = rest.find_where(byte => not is_in_words(byte)) else rest.size
-    Lexeme { kind: :word, start, end: start + size }
+    Lexeme { kind: :word, start, end: start + size, comment }
   } else {
-    Lexeme { kind: :symbol(first), start, end: start + 1 }
+    Lexeme { kind: :symbol(first), start, end: start + 1, comment }
   }
 }
 
@@ -74,9 +86,9 @@ pub fn unquoted(written: [u8]) -> List<u8> {
   inside.replace("``", "`")
 }
 
-// Returns where the whitespace and comments at `from` end.
-fn after_blanks(dump: [u8], from: Size) -> Size fails Unclosed {
-  var at = from
+// Returns where the next lexeme starts, and where any executable comment that it stands in opens.
+fn after_blanks(dump: [u8], from: Size, open_comment: Size?) -> (Size, Size?) fails Unclosed {
+  var at = from, comment = open_comment
   while at < dump.size {
     rest = dump[at..]
     if rest[0] is ' ' | 9..=13 {
@@ -84,12 +96,25 @@ fn after_blanks(dump: [u8], from: Size) -> Size fails Unclosed {
     } else if rest.starts_with("--") or rest.starts_with("#") {
       at += rest.find_or_end('\n')
     } else if rest.starts_with("/*") {
-      inside = rest[2..].find_bytes("*/") else fail Unclosed { what: :comment, offset: at }
-      at += inside + 4
+      if comment is none and executable_opening_size(rest) is some(size) {
+        comment = at
+        at += size
+      } else {
+        inside = rest[2..].find_bytes("*/") else fail Unclosed { what: :comment, offset: at }
+        at += inside + 4
+      }
+    } else if comment is not none and rest.starts_with("*/") {
+      comment = none
+      at += 2
     } else {
       break
     }
   }
 
-  at
+  (at, comment)
+}
+
+fn executable_opening_size(text: [u8]) -> Size? {
+  rest = try (text.strip_prefix("/*!") else text.strip_prefix("/*M!"))
+  text.size - rest.size
 }

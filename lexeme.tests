@@ -2,7 +2,7 @@ fn lexemes(dump: [u8]) -> List<Text> {
   var found = List<Text>(), next = first_lexeme(dump)
   while next.kind is not :end_of_dump {
     found.push(dump[next.start..next.end].utf8_lossy())
-    next = lexeme_from(dump, next.end)
+    next = lexeme_after(dump, next)
   }
 
   found

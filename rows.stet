@@ -1,6 +1,6 @@
 // Finds the values in the rows of a MySQL dump.
 
-import ./lexeme { Kind, Lexeme, Unclosed, first_lexeme, lexeme_from, unquoted }
+import ./lexeme { Kind, Lexeme, Unclosed, first_lexeme, lexeme_after, unquoted }
 import ./literal { content_of, is_quoted }
 import ./token { token_at }
 
@@ -42,7 +42,7 @@ pub fn find_values(dump: [u8]) -> List<Place> fails Unclosed {
   claim terminates
   claim if succeeds { are_in_order_in(dump, result) }
 
-  var reader = Reader { dump, next: first_lexeme(dump) }
+  var reader = Reader { dump, next: outside_comments(dump, first_lexeme(dump)) }
   while reader.next.kind is not :end_of_dump {
     decreases dump.size - reader.next.start
 
@@ -93,6 +93,23 @@ pub fn values_to_repair(dump: [u8], skip: [[u8]]) -> List<Place> fails Unclosed 
   places
 }
 
+// Returns the first lexeme, from this one on, that isn't in an executable comment. Those hold no
+// rows, and end no statement.
+fn outside_comments(dump: [u8], from: Lexeme) -> Lexeme {
+  proved require from.is_in(dump)
+  claim if succeeds { from.start <= result.start and result.is_in(dump) }
+
+  var next = from
+  while next.comment is not none {
+    invariant from.start <= next.start and next.is_in(dump)
+    decreases dump.size - next.start
+
+    next = lexeme_after(dump, next)
+  }
+
+  next
+}
+
 // `next` hasn't been read yet, and `read_to` is the end of the lexeme before it.
 type Reader {
   dump: [u8],
@@ -111,7 +128,7 @@ type Reader {
 fn Reader.advance(edit self) {
   claim if succeeds { @read_to == old @next.end }
 
-  following = lexeme_from(@dump, @next.end)
+  following = outside_comments(@dump, lexeme_after(@dump, @next))
   @read_to = @next.end
   @next = following
 }
@@ -189,6 +206,8 @@ fn Reader.read_table(edit self) -> Table? {
 
 // Returns false if there's no parenthesized list here, or it isn't closed.
 fn Reader.skip_list(edit self) -> Bool {
+  claim if succeeds and result { @next.start > old @next.start }
+
   if not @eat(:symbol('(')) { return false }
   @finish_field()
   while @eat(:symbol(',')) {
