@@ -1,7 +1,7 @@
 import system { FakeEnv, FakeLog, FakeStdin, FakeStdout }
 
 // Returns the exit code, the output and the log.
-fn run(input: Str, arguments: [Text] = []) -> (u8, Text, List<Text>) {
+fn run(input: [u8], arguments: [Text] = []) -> (u8, Text, List<Text>) {
   var stdout = FakeStdout.new(), log = FakeLog.new()
   code = with Env = FakeEnv { arguments }, Stdin = FakeStdin.new(input) {
     with Stdout = edit stdout, Log = edit log { main() }
@@ -99,4 +99,24 @@ test "--skip needs a name" {
 
 test "--skip needs --dump" {
   expect run(`s:3:"hello";`, ["--skip", "log"]) == (2, "", ["--skip needs --dump"])
+}
+
+const stale_row = `INSERT INTO t VALUES (1,'s:1:"ab";');`
+
+test "a good value in Shift JIS isn't made bad" {
+  // These two characters are 表示, and the first ends with the byte of a backslash.
+  dump = concat([`SET NAMES sjis; INSERT INTO t VALUES ('s:4:"`, [0x95, 0x5c, 0x8e, 0xa6], `";');`])
+  expect run(dump, ["--dump"]) is (2, "", [why]) and why.contains("sjis")
+}
+
+test "a dump in a character set that can't be read isn't written, and exits with 2" {
+  (line, offset, name) = each(
+    ("/*!40101 SET NAMES sjis */;", 9, "sjis"),
+    ("set names 'GBK';", 0, "gbk"),
+    ("SET NAMES big5; SELECT '", 0, "big5"),
+  )
+  why = "the dump is refused: SET NAMES at byte {offset} gives {name}, "
+    + "where a backslash can be half of a character"
+  expect run("{line}\n{stale_row}", ["--dump"]) == (2, "", [why])
+  expect run("{line}\n{stale_row}", ["--dump", "--skip", "t"]) == (2, "", [why])
 }
