@@ -4,10 +4,14 @@ part of recount
 
 import ./lexeme
 import ./literal { as_written, content_of, is_quoted }
+import ./refusal
 import ./rows { Place, are_in_order_in, find_values, values_to_repair }
 
 pub type Unclosed = lexeme.Unclosed
 pub type Enclosure = lexeme.Enclosure
+pub type Refused = refusal.Refused
+pub type Encoding = refusal.Encoding
+pub type CharacterSet = refusal.CharacterSet
 
 // `dump` is the given dump with `corrections` made, and their places are those in the given one.
 // Each value is either counted in `valid`, or has an entry. Both lists are in the dump's order.
@@ -37,7 +41,7 @@ pub type Verdict =
 // of those that are repaired. Every other byte stays as it is. A table holds no values if `skip`
 // has the last part of its name, without backticks or quotes.
 pub fn repair_dump(dump: [u8], budget: Size = default_budget, skip: [[u8]] = []) -> DumpRepair
-    fails Unclosed {
+    fails Refused | Unclosed {
   claim if succeeds {
     are_of_counts(dump, result.corrections)
       and differs_only_by(dump, result.dump, result.corrections)

@@ -1,8 +1,8 @@
 // Draws dumps, damages them, and checks each answer against the model and by loading both dumps.
 
 import random { Rng }
-import recount { DumpRepair, Unclosed, repair, repair_dump }
-import ./dump_model { model_repair, pieces_of }
+import recount { DumpRepair, Refused, Unclosed, repair, repair_dump }
+import ./dump_model { model_refusal, model_repair, pieces_of }
 import ./settings { Setting, crowded_setting, written }
 
 // It's small because a search that ends in a warning can be long.
@@ -109,6 +109,11 @@ fn expect_harmless(dump: [u8], skip: [[u8]], answer: DumpRepair) {
 
 // Returns how many values were repaired, or none if the dump was rightly refused.
 fn checked_repairs(dump: [u8], skip: [[u8]] = []) -> Int? {
+  if model_refusal(dump) is some(refusal) {
+    expect repair_dump(dump, budget, skip) fails Refused(given) and given == refusal
+    return none
+  }
+
   expected = model_repair(dump, budget, skip) catch Unclosed(problem) {
     expect repair_dump(dump, budget, skip) fails Unclosed(given) and given == problem
     return none
@@ -256,6 +261,65 @@ test "every short run of syntax in a comment gets the model's answer" {
       for c in syntax {
         _ = checked_repairs(opening + a + b + c + `*/INSERT INTO t VALUES ('s:1:"ab";')`)
       }
+    }
+  }
+}
+
+const unsafe_sets: List<Text> = ["big5", "cp932", "gb18030", "gbk", "sjis"]
+
+fn in_some_case(edit rng: Rng, word: Str) -> Text {
+  word.bytes.map(byte => if rng.below(2) == 0 { byte } else { byte.upper_ascii() }).utf8_lossy()
+}
+
+fn some_set_names(edit rng: Rng, name: Str) -> Text {
+  quote = one_of(edit rng, ["", "'", `"`, "`"])
+  spaced(edit rng, in_some_case(edit rng, "set names {quote}{name}{quote}")).trim()
+}
+
+test "a dump that names an unsafe character set anywhere is refused, whatever else is wrong" {
+  var rng = random.new(8)
+  for _ in 0..1_000 {
+    name = one_of(edit rng, unsafe_sets)
+    plain = some_dump(edit rng)
+    pieces = pieces_of(plain)
+    before = plain[..pieces[rng.below(pieces.size)].start]
+      + one_of(edit rng, [" ", "; ", "/*!40101 ", "/*M!100100", "/*!", "/*! '*/' "])
+    words = some_set_names(edit rng, name)
+    after = one_of(edit rng, ["", " */;", "; SET NAMES gbk;"]) + " " + some_damaged_dump(edit rng)
+    skip = one_of(edit rng, ["t", "u"])
+    expect repair_dump(before + words + after, budget, [skip]) fails Refused(given)
+      and given.what is :character_set(set)
+      and set.name == name
+      and given.offset == before.size + pieces_of(words)[0].start
+  }
+}
+
+test "the same words change nothing in a literal, a name or a plain comment, or for another set" {
+  var rng = random.new(9)
+  for _ in 0..1_000 {
+    words = some_set_names(edit rng, one_of(edit rng, unsafe_sets))
+    other = one_of(edit rng, ["latin1", "utf8mb4", "ujis", "gb2312", "gb", "sjis2", "_gbk"])
+    harmless: List<Text> = [
+      some_literal(edit rng, words),
+      "`" + words.replace("`", "``") + "`",
+      "/* " + words.replace("*/", "") + " */",
+      one_of(edit rng, ["#", "--"]) + words.replace("\n", " ") + "\n",
+      some_set_names(edit rng, other),
+    ]
+    part = one_of(edit rng, harmless)
+    statement = one_of(edit rng, ["{part}\n;", "/*!40101 {part}\n*/;"])
+    dump = some_dump(edit rng) + ";"
+    expect repair_dump(dump + statement, budget).corrections
+      == repair_dump(dump, budget).corrections
+  }
+}
+
+test "every short run of syntax among those words gets the model's answer" {
+  syntax: List<Text> = [" ", "/*!1", "*/", "/*", "'", "`", ";", " x ", " SET ", " NAMES ", "#\n"]
+  opening = each("", "/*!", "/*M!1", "x", "\u{feff}")
+  for a in syntax {
+    for b in syntax {
+      for c in syntax { _ = checked_repairs("{opening}SET{a}NAMES{b}sjis{c}") }
     }
   }
 }

@@ -1,14 +1,23 @@
 // A slow, plain version of `repair_dump`. It shares no code with it, apart from `repair`, and takes
 // the dump apart in whole lists where the package reads it in one pass.
 
-import recount { Correction, DumpEntry, DumpRepair, Enclosure, Unclosed, Verdict, repair }
+import recount {
+  CharacterSet, Correction, DumpEntry, DumpRepair, Enclosure, Refused, Unclosed, Verdict, repair,
+}
 
 pub type Sort = word | name | literal | symbol
 
 // `text` is a literal's content, and anything else as it's written. Each byte of a literal's
 // content has the place in `sources` where it starts in the dump, and the closing quote's place
 // follows.
-pub data Piece { sort: Sort, start: Size, end: Size, text: List<u8>, sources: List<Int> = [] }
+pub data Piece {
+  sort: Sort,
+  start: Size,
+  end: Size,
+  text: List<u8>,
+  sources: List<Int> = [],
+  is_in_comment: Bool = false,
+}
 
 fn Piece.says(self, text: Str) -> Bool { @sort != :literal and @text.upper_ascii() == text.bytes }
 
@@ -76,30 +85,50 @@ fn step_from(dump: [u8], start: Size) -> (Size, Piece?) {
   }
 }
 
-// Returns where the executable comment at `start` ends.
-fn executable_end(dump: [u8], start: Size) -> Size {
-  var at = start + 2
+// Adds the pieces of the executable comment at `start`, and returns where it ends.
+fn add_executable(dump: [u8], start: Size, edit pieces: List<Piece>) -> Size {
+  var at = start + dump[start..].find_or_end('!') + 1
+  while at < dump.size and dump[at].is_digit() { at += 1 }
   while not dump[at..].starts_with("*/") {
     if at == dump.size { fail Unclosed { what: :comment, offset: start } }
-    at = step_from(dump, at).0
+    (end, found) = step_from(dump, at)
+    if found is some(piece) { pieces.push(Piece { ..piece, is_in_comment: true }) }
+    at = end
   }
 
   at + 2
 }
 
-pub fn pieces_of(dump: [u8]) -> List<Piece> {
-  var pieces = List<Piece>(), at = if dump.starts_with("\u{feff}") { 3 } else { 0 }
+fn add_pieces(dump: [u8], edit pieces: List<Piece>) {
+  var at = if dump.starts_with("\u{feff}") { 3 } else { 0 }
   while at < dump.size {
     if dump[at..].starts_with("/*!") or dump[at..].starts_with("/*M!") {
-      at = executable_end(dump, at)
+      at = add_executable(dump, at, edit pieces)
     } else {
       (end, found) = step_from(dump, at)
       if found is some(piece) { pieces.push(piece) }
       at = end
     }
   }
+}
 
-  pieces
+pub fn pieces_of(dump: [u8]) -> List<Piece> {
+  var pieces = List<Piece>()
+  add_pieces(dump, edit pieces)
+  pieces.filter(each => not each.is_in_comment)
+}
+
+pub fn model_refusal(dump: [u8]) -> Refused? {
+  var pieces = List<Piece>()
+  add_pieces(dump, edit pieces) catch Unclosed(_) {}  // The pieces before it still count.
+  for at in 2..pieces.size {
+    if not (pieces[at - 2].says("SET") and pieces[at - 1].says("NAMES")) { continue }
+    if CharacterSet.from_name(name_of(pieces[at]).lower_ascii().utf8_lossy()) is some(set) {
+      return Refused { what: :character_set(set), offset: pieces[at - 2].start }
+    }
+  }
+
+  none
 }
 
 fn depth_after(pieces: [Piece]) -> Int {
