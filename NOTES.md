@@ -18,11 +18,12 @@
 12. The two dumps differ only in the listed counts, and repairing the new one changes nothing.
 13. Each value in a dump gets the answer that its content would get alone, with the whole budget to itself. The exception is one that would be `:repaired`, in which a count to be corrected is written with a backslash. That's `:doubtful`, with the same reading.
 14. A value with a warning or a failure stays byte for byte, and doesn't stop the others. Nothing but values is changed or reported.
-15. A dump in which a literal, a backtick, a `/*` comment or a row is never closed fails with the offset where that opens, and no dump comes back. That goes for a skipped table too.
+15. A dump in which a literal, a backtick, a `/*` comment or a row is never closed fails with the offset where that opens, and no dump comes back. That goes for a skipped table too, but a refusal comes first.
 16. Time grows in proportion to the dump, even one of 50 MB on a single line.
 17. A skipped table's rows come back byte for byte. They hold no values, so nothing in them is searched, corrected, counted or reported.
 18. Skipping a table never changes what's done to, or reported of, a value in another table. Offsets and lines count from the start of the whole dump.
 19. What a trigger's or view's properly quoted strings hold never changes what's done to my rows.
+20. A refused dump writes no dump. A refusal comes before any other failure, and doesn't depend on what's skipped.
 
 ## Other rules
 - Only the quoted format is read: `s:5:"hello";`, and not SPEC.md's `s:5:hello`.
@@ -44,6 +45,7 @@
 - A name to skip is compared, byte for byte, with the last part of a statement's table, once its backticks or quotes are undone. A part in quotes has its escapes undone, like any literal. A name that matches no table, or is given twice, does no harm.
 - A UTF-8 byte order mark at the very start of a dump is passed over and kept, and counts in offsets. Anywhere else, its bytes are part of a word.
 - Inside a comment that opens with `/*!` or `/*M!`, literals, backticks and comments count as they do outside, and it ends at the first `*/` that's in none of them. Any `/*` inside it opens a plain comment. If something inside it is never closed, the failure is where that opens. It holds no rows and ends no statement.
+- The words `SET NAMES` count anywhere in a statement, with any whitespace or comments between them, and inside `/*! … */` and `/*M! … */`, but not in a literal, backticks or any other comment. The digits straight after `/*!` or `/*M!` are a version, so they count in `/*!40101SET NAMES sjis*/`. Case doesn't matter, and the character set may be in quotes or backticks. The refusal gives it in lower case.
 - An `INSERT` that has no `INTO`, has `VALUE`, `ROW(…)` or `SET`, or stands inside `/*! … */` is passed over with no report.
 - Any words may stand before `INTO`. Only parenthesized lists and `PARTITION` may stand between the table and `VALUES`, so the `VALUES(v)` of `ON DUPLICATE KEY UPDATE` isn't a row. The rows end at the first one that no comma and row follow.
 - A list of columns or any other parenthesis that's left open isn't a failure, unless it's in a row.

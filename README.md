@@ -50,7 +50,9 @@ It fails with `:unrepairable` if no change of counts would help, or `:too_deep` 
 Dump the database, replace the text, repair the dump, and load it:
 
     stet build demo/main.stet -o tmp/demo
-    mysqldump shop > old.sql
+    # Give the character set that your application connects with, such as utf8mb4 or latin1. Counts
+    # measure bytes, so in any other one, good values are made bad and called repaired.
+    mysqldump --default-character-set=utf8mb4 shop > old.sql
     sed 's/old\.example/www.new.example/g' old.sql > replaced.sql
     tmp/demo --dump < replaced.sql > new.sql && mysql shop < new.sql
 
@@ -64,7 +66,13 @@ The demo writes the new dump to standard output. On standard error it gives a li
 |-|-|
 | 0 | No value is left damaged. |
 | 1 | The new dump is whole, but the listed values are still as they were in replaced.sql. Mend them there and run it again, or load new.sql and mend them in the database. |
-| 2 | A literal, a backtick, a comment or a row is never closed, as in a dump that was cut short. It says where that opens, and writes no dump. It also exits with 2 if reading or writing fails, or if `--skip` has no name after it or comes without `--dump`. |
+| 2 | The dump is refused, as below. Or a literal, a backtick, a comment or a row is never closed, as in a dump that was cut short. It says why and where, and writes no dump. It also exits with 2 if reading or writing fails, or if `--skip` has no name after it or comes without `--dump`. |
+
+**A dump is refused** if it shows that it can't be read safely. That comes before any other failure, whatever you skip.
+
+| The dump | `what` | `offset` |
+|-|-|-|
+| Says `SET NAMES` with `big5`, `cp932`, `gb18030`, `gbk` or `sjis`, where a backslash can be half of a character | `:character_set(:sjis)`, and so on | That of the first such `SET` |
 
 **To skip a table** that's full of junk, name it with `--skip`, as many times as you need:
 
@@ -80,7 +88,7 @@ import local/recount
 
 fn main() {
   dump = io.read("replaced.sql")
-  answer = recount.repair_dump(dump)  // It fails with Unclosed { what, offset }.
+  answer = recount.repair_dump(dump)  // It fails with Refused or Unclosed { what, offset }.
   io.save("new.sql", answer.dump)
   Console.print("{answer.valid} values were valid, and {answer.corrections.size} counts changed")
   for entry in answer.entries {
@@ -95,7 +103,7 @@ A *value* is a literal outside the skipped tables that's a whole field of a row 
 
 `answer.corrections` have their places in the dump that you gave. Each value that isn't valid has an entry, in order, with the `offset` and `line` of its opening quote, its `table` and its row's `first_field` as they're written, and its `verdict`. That's `:repaired`, a warning with its readings of the unescaped content, `:unrepairable` or `:too_deep`. Entries borrow from the dump that you gave, so keep it while you use them.
 
-**Only MySQL's quoting is read, so other databases' dumps aren't safe.** In PostgreSQL's or SQLite's, a backslash is an ordinary byte, so a good value that holds one can be made bad with no warning. The same goes for a dump that's meant for MySQL's `NO_BACKSLASH_ESCAPES`, or is in an encoding such as GBK or Shift JIS, where a backslash can be half of a character. Counts measure the bytes in the dump, so make it in the character set that your application connects with. Values in hex, or in any other form of statement, are neither repaired nor reported. A UTF-8 byte order mark at the very start is passed over and kept. NOTES.md has the details.
+**Only MySQL's quoting is read, so other databases' dumps aren't safe.** In PostgreSQL's or SQLite's, a backslash is an ordinary byte, so a good value that holds one can be made bad with no warning. The same goes for a dump that's meant for MySQL's `NO_BACKSLASH_ESCAPES`, or is in an encoding such as GBK or Shift JIS and doesn't say so with `SET NAMES`. Nor can a dump show that it's in a different character set from your application's: if that connects in latin1 and you dump in UTF-8, the good `s:4:"café";` has its 4 made 5. Values in hex, or in any other form of statement, are neither repaired nor reported. A UTF-8 byte order mark at the very start is passed over and kept. NOTES.md has the details.
 
 Time grows in proportion to the dump. One of 50 MB on a single line, with a million small values, half of them stale, takes about 2 seconds and 280 MB. But each value that uses up the default budget adds over half a second, so if many do, skip their table or pass a smaller budget.
 

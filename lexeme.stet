@@ -14,6 +14,12 @@ pub spec fn Lexeme.is_in(self, dump: [u8]) -> Bool {
   @start < @end <= dump.size and (@kind is not :literal or is_quoted(dump[@start..@end]))
 }
 
+pub fn Lexeme.is_keyword(self, dump: [u8], keyword: Str) -> Bool {
+  require @start <= @end <= dump.size
+
+  @kind is :word and dump[@start..@end].equals_no_case_ascii(keyword)
+}
+
 pub type Enclosure = literal | name | comment | row
 
 // Something opens at this byte of the dump, and is never closed.
@@ -114,7 +120,8 @@ fn after_blanks(dump: [u8], from: Size, open_comment: Size?) -> (Size, Size?) fa
   (at, comment)
 }
 
+// The opening includes any version number, which a word may follow with no space between them.
 fn executable_opening_size(text: [u8]) -> Size? {
   rest = try (text.strip_prefix("/*!") else text.strip_prefix("/*M!"))
-  text.size - rest.size
+  text.size - rest.size + (rest.find_where(byte => not byte.is_digit()) else rest.size)
 }

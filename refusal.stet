@@ -1,5 +1,7 @@
 // Refuses a dump that shows that it can't be read safely.
 
+import ./lexeme { Lexeme, Unclosed, lexeme_after, unquoted }
+
 // In these, the second byte of a character can be a backslash's, and would be read as an escape.
 pub type CharacterSet = big5 | cp932 | gb18030 | gbk | sjis
 
@@ -16,5 +18,21 @@ Refused is Shown {
     }
 
     "the dump is refused: {why}"
+  }
+}
+
+// Fails if this lexeme starts a `SET NAMES` that gives one of those character sets.
+pub fn check_set_names(dump: [u8], first: Lexeme) fails Refused | Unclosed {
+  proved require first.is_in(dump)
+
+  if not first.is_keyword(dump, "SET") { return }
+  second = lexeme_after(dump, first)
+  if not second.is_keyword(dump, "NAMES") { return }
+  third = lexeme_after(dump, second)
+  name = unquoted(dump[third.start..third.end])
+  for set in CharacterSet.all {
+    if name.equals_no_case_ascii(set.name) {
+      fail Refused { what: :character_set(set), offset: first.start }
+    }
   }
 }

@@ -2,6 +2,7 @@
 
 import ./lexeme { Kind, Lexeme, Unclosed, first_lexeme, lexeme_after, unquoted }
 import ./literal { content_of, is_quoted }
+import ./refusal { Refused, check_set_names }
 import ./token { token_at }
 
 pub data Span { start: Size, end: Size }
@@ -37,7 +38,7 @@ pub spec fn are_in_order_in(dump: [u8], places: [Place]) -> Bool {
   }) and every i in 1..places.size { places[i - 1].literal.end <= places[i].literal.start }
 }
 
-pub fn find_values(dump: [u8]) -> List<Place> fails Unclosed {
+pub fn find_values(dump: [u8]) -> List<Place> fails Refused | Unclosed {
   claim never panics
   claim terminates
   claim if succeeds { are_in_order_in(dump, result) }
@@ -50,14 +51,14 @@ pub fn find_values(dump: [u8]) -> List<Place> fails Unclosed {
     reader.finish_statement()
   }
 
-  // This waits for the dump's end, since a literal, a name or a comment that's open comes first.
+  // This waits for the dump's end, since every other failure comes first.
   if reader.first_open_row is some(offset) { fail Unclosed { what: :row, offset } }
   take reader.places
 }
 
 // Leaves out the values of the tables that `skip` names. The whole dump is read first, so skipping
 // can't change where another table's rows are found, or let a dump through that's cut short.
-pub fn values_to_repair(dump: [u8], skip: [[u8]]) -> List<Place> fails Unclosed {
+pub fn values_to_repair(dump: [u8], skip: [[u8]]) -> List<Place> fails Refused | Unclosed {
   claim never panics
   claim terminates
   claim succeeds == find_values(dump) returns _
@@ -94,20 +95,20 @@ pub fn values_to_repair(dump: [u8], skip: [[u8]]) -> List<Place> fails Unclosed 
 }
 
 // Returns the first lexeme, from this one on, that isn't in an executable comment. Those hold no
-// rows, and end no statement.
+// rows, and end no statement. A `SET NAMES` counts in them too, so it's checked on the way.
 fn outside_comments(dump: [u8], from: Lexeme) -> Lexeme {
   proved require from.is_in(dump)
   claim if succeeds { from.start <= result.start and result.is_in(dump) }
 
   var next = from
-  while next.comment is not none {
+  loop {
     invariant from.start <= next.start and next.is_in(dump)
     decreases dump.size - next.start
 
+    check_set_names(dump, next)
+    if next.comment is none { return next }
     next = lexeme_after(dump, next)
   }
-
-  next
 }
 
 // `next` hasn't been read yet, and `read_to` is the end of the lexeme before it.
@@ -128,9 +129,14 @@ type Reader {
 fn Reader.advance(edit self) {
   claim if succeeds { @read_to == old @next.end }
 
-  following = outside_comments(@dump, lexeme_after(@dump, @next))
+  following = lexeme_after(@dump, @next)
   @read_to = @next.end
   @next = following
+
+  // Making this call for every lexeme would slow a dump of numbers by half.
+  if @next.comment is not none or @next.is_keyword(@dump, "SET") {
+    @next = outside_comments(@dump, @next)
+  }
 }
 
 fn Reader.eat(edit self, kind: Kind) -> Bool {
@@ -140,7 +146,7 @@ fn Reader.eat(edit self, kind: Kind) -> Bool {
 }
 
 fn Reader.eat_keyword(edit self, keyword: Str) -> Bool {
-  @dump[@next.start..@next.end].equals_no_case_ascii(keyword) and @eat(:word)
+  @next.is_keyword(@dump, keyword) and @eat(:word)
 }
 
 fn Reader.is_at_statement_end(self) -> Bool { @next.kind is :symbol(';') | :end_of_dump }

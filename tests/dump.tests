@@ -1,6 +1,8 @@
 // Repairs dumps that are written out by hand.
 
-import recount { DumpEntry, DumpRepair, Enclosure, Unclosed, Verdict, repair, repair_dump }
+import recount {
+  CharacterSet, DumpEntry, DumpRepair, Enclosure, Refused, Unclosed, Verdict, repair, repair_dump,
+}
 
 fn changes(answer: DumpRepair) -> List<(Int, Int, Int)> {
   answer.corrections.map(each => (each.start, each.end, each.actual))
@@ -264,4 +266,27 @@ test "an executable comment that's never closed fails at the innermost thing tha
     ("/*M! SET -- a */;", Enclosure.comment, 0),
   )
   expect repair_dump(dump) fails Unclosed(given) and given == Unclosed { what, offset }
+}
+
+test "an unsafe character set is refused at its SET, whatever is skipped or left open" {
+  (line, set, offset) = each(
+    ("/*!40101 SET NAMES sjis */;", CharacterSet.sjis, 9),
+    ("set names 'GBK';", CharacterSet.gbk, 0),
+    ("SET NAMES big5; SELECT '", CharacterSet.big5, 0),
+    ("/*!40101SET NAMES`cp932`", CharacterSet.cp932, 8),
+    ("INSERT INTO t VALUES (1; SET NAMES gb18030; SET NAMES sjis;", CharacterSet.gb18030, 25),
+  )
+  expect repair_dump("{line}\n{stale_row}", skip: [each("t", "u")]) fails Refused(given)
+    and given == Refused { what: :character_set(set), offset }
+}
+
+test "a safe character set isn't refused, and nor are the words in a comment or a literal" {
+  (line, start) = each(
+    ("/*!40101 SET NAMES latin1 */;", 57),
+    ("-- SET NAMES sjis", 45),
+    ("/* SET NAMES sjis */", 48),
+    ("SELECT 'SET NAMES sjis';", 52),
+    ("/*! /*! SET NAMES sjis */ */", 56),
+  )
+  expect changes(repair_dump("{line}\n{stale_row}")) == [(start, start + 1, 2)]
 }
