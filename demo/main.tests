@@ -120,3 +120,22 @@ test "a dump in a character set that can't be read isn't written, and exits with
   expect run("{line}\n{stale_row}", ["--dump"]) == (2, "", [why])
   expect run("{line}\n{stale_row}", ["--dump", "--skip", "t"]) == (2, "", [why])
 }
+
+const usage_line = "usage: demo [--dump [--skip NAME]...] < INPUT > OUTPUT"
+
+test "a mistyped argument is named, and nothing is written" {
+  (line, argument) = each(
+    ("--dump --skip=t", `"--skip=t"`),
+    ("--dump --skp t", "--skp"),
+    ("--dump --skip x t", "t"),
+    ("--dump replaced.sql", "replaced.sql"),
+    ("--dmp", "--dmp"),
+  )
+  expect run(each(stale_row, ""), line.split(' ').map(word => copy word))
+    == (2, "", ["unknown argument {argument}", usage_line])
+}
+
+test "a comma is part of a name to skip" {
+  expect run(stale_row, ["--dump", "--skip", "x,t"])
+    == (0, stale_row.replace("s:1:", "s:2:"), ["0 valid, 1 repaired, 0 left"])
+}
