@@ -1,9 +1,9 @@
 import system { FakeEnv, FakeLog, FakeStdin, FakeStdout }
 
 // Returns the exit code, the output and the log.
-fn run(input: [u8], arguments: [Text] = []) -> (u8, Text, List<Text>) {
+fn run(input: [u8], arguments: [Text] = [], stays_open: Bool = false) -> (u8, Text, List<Text>) {
   var stdout = FakeStdout.new(), log = FakeLog.new()
-  code = with Env = FakeEnv { arguments }, Stdin = FakeStdin.new(input) {
+  code = with Env = FakeEnv { arguments }, Stdin = FakeStdin { input, stays_open } {
     with Stdout = edit stdout, Log = edit log { main() }
   }
 
@@ -138,4 +138,31 @@ test "a mistyped argument is named, and nothing is written" {
 test "a comma is part of a name to skip" {
   expect run(stale_row, ["--dump", "--skip", "x,t"])
     == (0, stale_row.replace("s:1:", "s:2:"), ["0 valid, 1 repaired, 0 left"])
+}
+
+// Returns the first argument that's left once the flags, and the name after each --skip, are taken.
+fn left_over(arguments: [Text]) -> Text? {
+  match arguments {
+    [] => none
+    ["--skip", name, ..] if name != "--skip" => left_over(arguments[2..])
+    ["--skip" | "--dump", ..] => left_over(arguments[1..])
+    [other, ..] => other
+  }
+}
+
+test "every argument is either used, or refused without waiting for input" {
+  words: List<Text> = ["--dump", "--skip", "t", "--skp", "-"]
+  arguments = List.filled_by(each(1..=4), _ => each(words))
+  if left_over(arguments) is some(argument) {
+    expect run("", arguments, stays_open: true)
+      == (2, "", ["unknown argument {argument}", usage_line])
+    return
+  }
+
+  (code, output, log) = run(stale_row, arguments)
+  if code == 2 {
+    expect output == "" and log is [why] and why.starts_with("--skip needs")
+  } else {
+    expect code == 0 and (output == stale_row) == arguments.has("t")
+  }
 }
