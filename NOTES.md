@@ -23,7 +23,7 @@
 17. A skipped table's rows come back byte for byte. They hold no values, so nothing in them is searched, corrected, counted or reported.
 18. Skipping a table never changes what's done to, or reported of, a value in another table. Offsets and lines count from the start of the whole dump.
 19. What a trigger's or view's properly quoted strings hold never changes what's done to my rows.
-20. A refused dump writes no dump. A refusal comes before any other failure, and doesn't depend on what's skipped.
+20. A refused dump or command writes no dump. A refusal comes before any other failure, and doesn't depend on what's skipped.
 
 ## Other rules
 - Only the quoted format is read: `s:5:"hello";`, and not SPEC.md's `s:5:hello`.
@@ -55,3 +55,4 @@
 - Only a backslash among a count's own digits makes a value `:doubtful`. One before a colon beside the count doesn't.
 - The demo cuts a table or a first field at 1,000 bytes. With `--dump`, it also exits with 2 if it can't read its input or write all of its output.
 - The demo doesn't take `--dump` or `--skip` for the name after `--skip`, so that a forgotten name is noticed. Any other argument there is a name, even an empty one.
+- The demo names just the first argument that it doesn't know, and does so before it finds fault with a `--skip`.

@@ -66,7 +66,9 @@ The demo writes the new dump to standard output. On standard error it gives a li
 |-|-|
 | 0 | No value is left damaged. |
 | 1 | The new dump is whole, but the listed values are still as they were in replaced.sql. Mend them there and run it again, or load new.sql and mend them in the database. |
-| 2 | The dump is refused, as below. Or a literal, a backtick, a comment or a row is never closed, as in a dump that was cut short. It says why and where, and writes no dump. It also exits with 2 if reading or writing fails, or if `--skip` has no name after it or comes without `--dump`. |
+| 2 | The dump is refused, as below. Or a literal, a backtick, a comment or a row is never closed, as in a dump that was cut short. It says why and where, and writes no dump. It also exits with 2 if reading or writing fails. |
+
+**A command is refused,** with or without `--dump`, if it has any argument but `--dump`, `--skip` and the name after it, such as `--skip=log` or a file's name. The demo names that argument and shows its usage. A `--skip` that has no name after it, or comes without `--dump`, is refused too. Either way it reads no input, writes no output, and exits with 2.
 
 **A dump is refused** if it shows that it can't be read safely. That comes before any other failure, whatever you skip.
 

@@ -5,25 +5,33 @@
 import io
 import recount { DumpEntry, Reading, Verdict }
 
-type Misuse = skip_without_name | skip_without_dump
+type Misuse = unknown_argument(Text) | skip_without_name | skip_without_dump
 
 Misuse is Shown {
   fn text(self) -> LogLine {
     match self {
+      :unknown_argument(argument) => "unknown argument {argument}"
       :skip_without_name => "--skip needs a table's name after it"
       :skip_without_dump => "--skip needs --dump"
     }
   }
 }
 
+fn is_flag(argument: Str) -> Bool { argument is "--dump" | "--skip" }
+
 // A flag isn't taken for a name, so that a forgotten one is noticed.
 fn tables_to_skip() -> List<List<u8>> fails Misuse {
   arguments = Env.args()
+  for at, argument in arguments {
+    is_after_skip = at > 0 and arguments[at - 1] == "--skip"
+    if not (is_flag(argument) or is_after_skip) { fail :unknown_argument(copy Str(argument)) }
+  }
+
   var names = List<List<u8>>()
   for at, argument in arguments {
     if argument != "--skip" { continue }
     name = arguments.get(at + 1) else fail :skip_without_name
-    if name == "--skip" or name == "--dump" { fail :skip_without_name }
+    if is_flag(name) { fail :skip_without_name }
     if not arguments.has("--dump") { fail :skip_without_dump }
     names.push(name.exact_bytes())
   }
@@ -60,6 +68,9 @@ fn log_damage(entry: DumpEntry, why: Str) {
 
 // Returns how many values are left damaged.
 fn write_repaired_dump(skip: [[u8]]) -> Size {
+  // A dump that's refused, or in which something is never closed, isn't written.
+  claim before io.write_stdout(_) { recount.repair_dump returned _ }
+
   dump = io.read_stdin()
   answer = recount.repair_dump(dump, skip: skip)
   io.write_stdout(answer.dump)
@@ -77,8 +88,20 @@ fn write_repaired_dump(skip: [[u8]]) -> Size {
 }
 
 fn main() -> u8 {
+  claim never uses Stdout except [io.write_stdout]
+  claim never uses Stdin except [io.read_stdin]
+
+  // A command that's refused waits for no input, and writes no output.
+  claim if tables_to_skip failed _ {
+    succeeds and result == 2 and io.read_stdin never called and io.write_stdout never called
+  }
+
   skip = tables_to_skip() catch misuse {
     Log.line("{misuse}")
+    if misuse is :unknown_argument(_) {
+      Log.line("usage: demo [--dump [--skip NAME]...] < INPUT > OUTPUT")
+    }
+
     return 2
   }
 
