@@ -166,3 +166,16 @@ test "every argument is either used, or refused without waiting for input" {
     expect code == 0 and (output == stale_row) == arguments.has("t")
   }
 }
+
+test "a dump in UTF-16 isn't called clean" {
+  dump = each(
+    concat([[0xff, 0xfe], stale_row.bytes.flat_map(byte => [byte, 0])]),
+    concat([[0xfe, 0xff], stale_row.bytes.flat_map(byte => [0, byte])]),
+  )
+  expect run(dump, ["--dump"]) == (2, "", ["the dump is refused: byte 0 starts text in UTF-16"])
+}
+
+test "a gzipped dump is refused as that, whether or not it leaves a literal open" {
+  expect run([0x1f, 0x8b, each(0x27, 0x08)], ["--dump"])
+    == (2, "", ["the dump is refused: byte 0 starts a gzip file"])
+}
