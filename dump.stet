@@ -49,6 +49,11 @@ pub fn repair_dump(dump: [u8], budget: Size = default_budget, skip: [[u8]] = [])
       and keep_list_sizes(result.corrections)
   }
 
+  // Just the dumps that begin as gzip or UTF-16 do are refused as that, whatever else they hold.
+  claim dump.starts_with([0x1f, 0x8b]) == (fails Refused { what: :gzip, offset: 0 })
+  claim (dump.starts_with([0xff, 0xfe]) or dump.starts_with([0xfe, 0xff]))
+    == (fails Refused { what: :utf16, offset: 0 })
+
   // No value stops the others, and skipping a table neither causes a failure nor hides one.
   claim succeeds == find_values(dump) returns _
 

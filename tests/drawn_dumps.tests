@@ -323,3 +323,11 @@ test "every short run of syntax among those words gets the model's answer" {
     }
   }
 }
+
+test "a dump gets the model's answer, whichever marks of an encoding it begins with" {
+  bytes: [u8] = [0x1f, 0x8b, 0xff, 0xfe, 0xef, 0xbb, 0xbf, ' ']
+  start = List.filled_by(each(1..=3), _ => each(bytes))
+  for rest in ["", "'", ";SET NAMES sjis", `;INSERT INTO t VALUES ('s:1:"ab";')`] {
+    _ = checked_repairs(concat([start, rest]))
+  }
+}

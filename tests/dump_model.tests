@@ -119,6 +119,12 @@ pub fn pieces_of(dump: [u8]) -> List<Piece> {
 }
 
 pub fn model_refusal(dump: [u8]) -> Refused? {
+  match dump.be16(0) {
+    some(0x1f8b) => return Refused { what: :gzip, offset: 0 }
+    some(0xfffe | 0xfeff) => return Refused { what: :utf16, offset: 0 }
+    else => {}
+  }
+
   var pieces = List<Piece>()
   add_pieces(dump, edit pieces) catch Unclosed(_) {}  // The pieces before it still count.
   for at in 2..pieces.size {
