@@ -74,6 +74,8 @@ The demo writes the new dump to standard output. On standard error it gives a li
 
 | The dump | `what` | `offset` |
 |-|-|-|
+| Begins with the bytes 1F 8B, as a gzipped one does | `:gzip` | 0 |
+| Begins with FF FE or FE FF, as one in UTF-16 does | `:utf16` | 0 |
 | Says `SET NAMES` with `big5`, `cp932`, `gb18030`, `gbk` or `sjis`, where a backslash can be half of a character | `:character_set(:sjis)`, and so on | That of the first such `SET` |
 
 **To skip a table** that's full of junk, name it with `--skip`, as many times as you need:

@@ -54,8 +54,10 @@ pub fn repair_dump(dump: [u8], budget: Size = default_budget, skip: [[u8]] = [])
   claim (dump.starts_with([0xff, 0xfe]) or dump.starts_with([0xfe, 0xff]))
     == (fails Refused { what: :utf16, offset: 0 })
 
-  // No value stops the others, and skipping a table neither causes a failure nor hides one.
+  // No value stops the others, and skipping a table doesn't cause, hide or change a failure.
   claim succeeds == find_values(dump) returns _
+  claim if fails Refused(refusal) { find_values(dump) fails Refused(same) and same == refusal }
+  claim if fails Unclosed(open) { find_values(dump) fails Unclosed(same) and same == open }
 
   // The values that are accounted for are just those whose tables aren't skipped.
   claim if succeeds and find_values(dump) returns places {

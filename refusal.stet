@@ -23,7 +23,16 @@ Refused is Shown {
   }
 }
 
-// Fails if this lexeme starts a `SET NAMES` that gives one of those character sets.
+// Fails if the dump's first bytes show that it isn't plain text, in which no row would be found.
+pub fn check_start(dump: [u8]) fails Refused {
+  match dump {
+    [0x1f, 0x8b, ..] => fail Refused { what: :gzip, offset: 0 }
+    [0xff, 0xfe, ..] | [0xfe, 0xff, ..] => fail Refused { what: :utf16, offset: 0 }
+    else => {}
+  }
+}
+
+// Fails if this lexeme starts a `SET NAMES` that gives an unsafe character set.
 pub fn check_set_names(dump: [u8], first: Lexeme) fails Refused | Unclosed {
   proved require first.is_in(dump)
 

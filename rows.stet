@@ -2,7 +2,7 @@
 
 import ./lexeme { Kind, Lexeme, Unclosed, first_lexeme, lexeme_after, unquoted }
 import ./literal { content_of, is_quoted }
-import ./refusal { Refused, check_set_names }
+import ./refusal { Refused, check_set_names, check_start }
 import ./token { token_at }
 
 pub data Span { start: Size, end: Size }
@@ -42,7 +42,11 @@ pub fn find_values(dump: [u8]) -> List<Place> fails Refused | Unclosed {
   claim never panics
   claim terminates
   claim if succeeds { are_in_order_in(dump, result) }
+  claim dump.starts_with([0x1f, 0x8b]) == (fails Refused { what: :gzip, offset: 0 })
+  claim (dump.starts_with([0xff, 0xfe]) or dump.starts_with([0xfe, 0xff]))
+    == (fails Refused { what: :utf16, offset: 0 })
 
+  check_start(dump)
   var reader = Reader { dump, next: outside_comments(dump, first_lexeme(dump)) }
   while reader.next.kind is not :end_of_dump {
     decreases dump.size - reader.next.start
@@ -62,6 +66,8 @@ pub fn values_to_repair(dump: [u8], skip: [[u8]]) -> List<Place> fails Refused |
   claim never panics
   claim terminates
   claim succeeds == find_values(dump) returns _
+  claim if fails Refused(refusal) { find_values(dump) fails Refused(same) and same == refusal }
+  claim if fails Unclosed(open) { find_values(dump) fails Unclosed(same) and same == open }
   claim if find_values(dump) returns found {
     succeeds and result == found.filter(place => not place.table.is_skipped(dump, skip))
   }
@@ -122,6 +128,9 @@ type Reader {
   claim @read_to <= @next.start and @next.is_in(@dump)
   claim are_in_order_in(@dump, @places)
   claim every place in @places { place.literal.end <= @read_to }
+  claim every method {
+    if fails Refused(refusal) { refusal.what is :character_set(_) }
+  }
   claim every method {
     @dump == old @dump and @read_to >= old @read_to and @next.start >= old @next.start
   }
