@@ -60,6 +60,8 @@ test "a dump that's cut short isn't written, and exits with 2" {
     == (2, "", ["the literal that opens at byte 40 is never closed"])
   expect run(`INSERT INTO t VALUES (1,'s:1:"ab";'),(2;`, ["--dump"])
     == (2, "", ["the row that opens at byte 37 is never closed"])
+  expect run(`INSERT INTO t VALUES (1,'s:1:"ab";'),`, ["--dump"])
+    == (2, "", ["the row that opens at byte 36 is never closed"])
 }
 
 const log_and_opt = "INSERT INTO `log` VALUES "

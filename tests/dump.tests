@@ -290,3 +290,17 @@ test "a safe character set isn't refused, and nor are the words in a comment or 
   )
   expect changes(repair_dump("{line}\n{stale_row}")) == [(start, start + 1, 2)]
 }
+
+test "a dump that's cut where a row should start fails at the comma or the VALUES" {
+  (dump, offset) = each(
+    (`INSERT INTO t VALUES (1,'s:1:"ab";'),`, 36),
+    (`INSERT INTO t VALUES (1,'s:1:"ab";'), -- more` + "\n;", 36),
+    ("INSERT INTO t VALUES", 14),
+  )
+  expect repair_dump(dump, skip: [each("t", "u")]) fails Unclosed(given)
+    and given == Unclosed { what: :row, offset }
+}
+
+test "a dump needs no semicolon after its last row" {
+  expect changes(repair_dump(stale_row.trim_suffix(";"))) == [(27, 28, 2)]
+}
