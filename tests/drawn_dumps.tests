@@ -331,3 +331,23 @@ test "a dump gets the model's answer, whichever marks of an encoding it begins w
     _ = checked_repairs(concat([start, rest]))
   }
 }
+
+test "a statement that's cut anywhere in its rows fails, unless that's just after a whole row" {
+  var rng = random.new(10)
+  for _ in 0..100 {
+    var statement = spaced(edit rng, "INSERT INTO t ( a , b )") + "VALUES"
+    rows_start = statement.size
+    var row_ends = List<Int>()
+    for _ in 0..1 + rng.below(3) {
+      if not row_ends.is_empty() { statement.add(",") }
+      statement.add(spaced(edit rng, some_row(edit rng)))
+      row_ends.push(pieces_of(statement).last()?.end else panic("it's empty"))
+    }
+
+    ending = one_of(edit rng, ["", "\n;", "/*! (1) */;INSERT INTO u VALUES (1);"])
+    for piece in pieces_of(statement).filter(each => each.end >= rows_start) {
+      is_whole = checked_repairs(statement[..piece.end] + ending) is not none
+      expect is_whole == row_ends.has(piece.end)
+    }
+  }
+}

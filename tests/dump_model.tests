@@ -182,8 +182,9 @@ fn rows_of(statement: [Piece]) -> List<Row> {
   }
 
   var rows = List<Row>()
-  while says_at(statement, at, if rows.is_empty() { "VALUES" } else { "," })
-      and says_at(statement, at + 1, "(") {
+  while says_at(statement, at, if rows.is_empty() { "VALUES" } else { "," }) {
+    if at == statement.size - 1 { fail Unclosed { what: :row, offset: statement[at].start } }
+    if not says_at(statement, at + 1, "(") { break }
     end = list_end(statement, at + 1)
       else fail Unclosed { what: :row, offset: statement[at + 1].start }
     rows.push(Row { table, fields: fields_of(statement[at + 2..end - 1]) })
