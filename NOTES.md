@@ -1,7 +1,7 @@
 # Notes
 
 ## Open questions
-1. Should a row that's never closed be let through if its table is skipped? The ticket says that skipped rows mustn't hold up the job, however broken they are, but rule 15 says that such a dump fails. For now rule 15 wins, as it does for an open literal, backtick or comment there. That dump was probably cut short, or has lost a quote, so that other tables' rows can't be told from the skipped one's. Letting it through would also change what's done to those tables, against rule 18. No damage inside a skipped table's literals holds anything up.
+None.
 
 ## Rules that must always hold
 1. Valid text comes back unchanged, whatever the budget.
@@ -18,7 +18,7 @@
 12. The two dumps differ only in the listed counts, and repairing the new one changes nothing.
 13. Each value in a dump gets the answer that its content would get alone, with the whole budget to itself. The exception is one that would be `:repaired`, in which a count to be corrected is written with a backslash. That's `:doubtful`, with the same reading.
 14. A value with a warning or a failure stays byte for byte, and doesn't stop the others. Nothing but values is changed or reported.
-15. A dump in which a literal, a backtick, a `/*` comment or a row is never closed fails with the offset where that opens, and no dump comes back. That goes for a skipped table too, but a refusal comes first.
+15. A dump in which a literal, a backtick, a `/*` comment or a row is never closed fails with the offset where that opens, and no dump comes back. That goes for a skipped table too, but a refusal comes first. If a statement ends straight after the `VALUES` that starts its rows, or after the comma that follows a row, that's such a row, and opens at the `VALUES` or the comma.
 16. Time grows in proportion to the dump, even one of 50 MB on a single line.
 17. A skipped table's rows come back byte for byte. They hold no values, so nothing in them is searched, corrected, counted or reported.
 18. Skipping a table never changes what's done to, or reported of, a value in another table. Offsets and lines count from the start of the whole dump.
@@ -47,7 +47,7 @@
 - Inside a comment that opens with `/*!` or `/*M!`, literals, backticks and comments count as they do outside, and it ends at the first `*/` that's in none of them. Any `/*` inside it opens a plain comment. If something inside it is never closed, the failure is where that opens. It holds no rows and ends no statement.
 - The words `SET NAMES` count anywhere in a statement, with any whitespace or comments between them, and inside `/*! … */` and `/*M! … */`, but not in a literal, backticks or any other comment. The digits straight after `/*!` or `/*M!` are a version, so they count in `/*!40101SET NAMES sjis*/`. Case doesn't matter, and the character set may be in quotes or backticks. The refusal gives it in lower case.
 - An `INSERT` that has no `INTO`, has `VALUE`, `ROW(…)` or `SET`, or stands inside `/*! … */` is passed over with no report.
-- Any words may stand before `INTO`. Only parenthesized lists and `PARTITION` may stand between the table and `VALUES`, so the `VALUES(v)` of `ON DUPLICATE KEY UPDATE` isn't a row. The rows end at the first one that no comma and row follow.
+- Any words may stand before `INTO`. Only parenthesized lists and `PARTITION` may stand between the table and `VALUES`, so the `VALUES(v)` of `ON DUPLICATE KEY UPDATE` isn't a row. The rows end at the first one that no comma and row follow. A comma there is only a failure if the statement ends straight after it.
 - A list of columns or any other parenthesis that's left open isn't a failure, unless it's in a row.
 - `DELIMITER` means nothing, so an `INSERT` that follows a `;` in a stored procedure's body is read like any other.
 - `--` always starts a comment, though MySQL needs whitespace after it, so a row such as `(5--3,'x')` is misread, and inside `/*! … */` it hides a `*/` on the same line. Only an LF ends a `--` or `#` comment.

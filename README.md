@@ -66,7 +66,7 @@ The demo writes the new dump to standard output. On standard error it gives a li
 |-|-|
 | 0 | No value is left damaged. |
 | 1 | The new dump is whole, but the listed values are still as they were in replaced.sql. Mend them there and run it again, or load new.sql and mend them in the database. |
-| 2 | The dump is refused, as below. Or a literal, a backtick, a comment or a row is never closed, as in a dump that was cut short. It says why and where, and writes no dump. It also exits with 2 if reading or writing fails. |
+| 2 | The dump is refused, as below. Or a literal, a backtick, a comment or a row is never closed, as in a dump that was cut short inside a row, or straight after `VALUES` or a row's comma. It says why and where, and writes no dump. It also exits with 2 if reading or writing fails. |
 
 **A command is refused,** with or without `--dump`, if it has any argument but `--dump`, `--skip` and the name after it, such as `--skip=log` or a file's name. The demo names that argument and shows its usage. A `--skip` that has no name after it, or comes without `--dump`, is refused too. Either way it reads no input, writes no output, and exits with 2.
 
@@ -108,6 +108,10 @@ A *value* is a literal outside the skipped tables that's a whole field of a row 
 `answer.corrections` have their places in the dump that you gave. Each value that isn't valid has an entry, in order, with the `offset` and `line` of its opening quote, its `table` and its row's `first_field` as they're written, and its `verdict`. That's `:repaired`, a warning with its readings of the unescaped content, `:unrepairable` or `:too_deep`. Entries borrow from the dump that you gave, so keep it while you use them.
 
 **Only MySQL's quoting is read, so other databases' dumps aren't safe.** In PostgreSQL's or SQLite's, a backslash is an ordinary byte, so a good value that holds one can be made bad with no warning. The same goes for a dump that's meant for MySQL's `NO_BACKSLASH_ESCAPES`, or is in an encoding such as GBK or Shift JIS and doesn't say so with `SET NAMES`. Nor can a dump show that it's in a different character set from your application's: if that connects in latin1 and you dump in UTF-8, the good `s:4:"café";` has its 4 made 5. Values in hex, or in any other form of statement, are neither repaired nor reported. A UTF-8 byte order mark at the very start is passed over and kept. NOTES.md has the details.
+
+**Two more limits** can give exit code 0 when it shouldn't be:
+- A dump that's cut elsewhere, as between statements or just after a row's `)`, can still pass as whole.
+- A single trigger or routine that was written for `NO_BACKSLASH_ESCAPES`, with a string such as `'\'`, can hide the values after it, or fail the dump.
 
 Time grows in proportion to the dump. One of 50 MB on a single line, with a million small values, half of them stale, takes about 2 seconds and 280 MB. But each value that uses up the default budget adds over half a second, so if many do, skip their table or pass a smaller budget.
 

@@ -181,7 +181,7 @@ fn Reader.span_from(self, start: Size) -> Span { Span { start, end: max(start, @
 fn Reader.read_insert(edit self) {
   if not @read_through_into() { return }
   table = @read_table() else return
-  if @read_through_values() { @read_rows(table) }
+  if @read_up_to_values() { @read_rows(table) }
 }
 
 fn Reader.read_through_into(edit self) -> Bool {
@@ -195,8 +195,8 @@ fn Reader.read_through_into(edit self) -> Bool {
   true
 }
 
-fn Reader.read_through_values(edit self) -> Bool {
-  while not @eat_keyword("VALUES") {
+fn Reader.read_up_to_values(edit self) -> Bool {
+  while not @next.is_keyword(@dump, "VALUES") {
     decreases @dump.size - @next.start
 
     if not (@eat_keyword("PARTITION") or @skip_list()) { return false }
@@ -234,14 +234,19 @@ fn Reader.skip_list(edit self) -> Bool {
   @eat(:symbol(')'))
 }
 
+// Starts at `VALUES`. That promises a row, as does the comma after one.
 fn Reader.read_rows(edit self, table: Table) {
   proved require table.is_in(@dump)
 
-  while @next.kind == :symbol('(') {
+  loop {
     decreases @dump.size - @next.start
 
+    promised_at = @next.start
+    @advance()
+    if @is_at_statement_end() and @first_open_row is none { @first_open_row = promised_at }
+    if @next.kind != :symbol('(') { return }
     @read_row(table)
-    if not @eat(:symbol(',')) { return }
+    if @next.kind != :symbol(',') { return }
   }
 }
 

@@ -75,7 +75,7 @@ test "only an INSERT or a REPLACE with INTO and VALUES has rows" {
 }
 
 test "what follows the rows isn't a row" {
-  rest = each("ON DUPLICATE KEY UPDATE a = VALUES(@), b = (@), c = (", "AS new (@)", "(@)", ",")
+  rest = each("ON DUPLICATE KEY UPDATE a = VALUES(@), b = (@), c = (", "AS new (@)", "(@)", ",x")
   expect values("INSERT INTO t VALUES (1,@) {rest}") == [("t", "1", sample)]
 }
 
@@ -83,6 +83,16 @@ test "the first row that's open when its statement ends is a failure" {
   row = each("(", "(2,", "(2,@", "(2,f(3)", "(2,f(3;))", "(2;)", "(2 -- )\n")
   rest = each("", ";", ";INSERT INTO t VALUES (3),(4")
   expect values("INSERT INTO t VALUES (1),{row}{rest}") fails Unclosed { what: :row, offset: 25 }
+}
+
+test "a row that never starts is open too, and the first open row is still the failure" {
+  (dump, offset) = each(
+    ("INSERT INTO t VALUES (1,@) ,", 37),
+    ("INSERT INTO t VALUES (1,@) ,;INSERT INTO t VALUES (", 37),
+    ("INSERT INTO t VALUES (1;INSERT INTO t VALUES", 21),
+  )
+  expect values(dump) fails Unclosed(given) and given == Unclosed { what: :row, offset }
+  expect values("{dump};'") fails Unclosed { what: :literal, .. }
 }
 
 test "an open literal, name or comment is the failure, even after an open row" {
