@@ -89,6 +89,21 @@ expect 0 meant "0 valid, 600000 repaired, 0 left" $(seq 20000 | sed 's/^/--skip 
 : > "$work/nothing"
 expect 2 nothing "the row that opens at byte 21 is never closed"
 
+# One executable comment, full of strings that hold its closer and of words that are nearly refused.
+long_comment() {
+  printf '/*!50003 '
+  repeated 1500000 "SET /**/ SET NAMES '*/'; SET NAMES "
+  printf "%s */;INSERT INTO t VALUES (1,'s:$2:\"ab\";');" "$1"
+}
+
+long_comment latin1 1 > "$work/dump"
+long_comment latin1 2 > "$work/meant"
+expect 0 meant "0 valid, 1 repaired, 0 left"
+
+long_comment sjis 1 > "$work/dump"
+why="SET NAMES at byte 52499999 gives sjis, where a backslash can be half of a character"
+expect 2 nothing "the dump is refused: $why"
+
 # A dump that can't be written is a failure too, and isn't taken for one with values left damaged.
 if [ -w /dev/full ]; then
   status=0
