@@ -41,7 +41,7 @@ It fails with `:unrepairable` if no change of counts would help, or `:too_deep` 
 
 **The budget** is a million steps, unless you write `repair(text, budget: n)`. A step reads one token or tries one ending of a string. The default repairs about 5 MB of ordinary settings, in about a second and 350 MB. Where many stale counts fit other endings by chance, the steps grow with the square of their number, and 50 KB of look-alike nested strings can be too much. Text with several doubts, or with damage to more than its counts, can use it up in about 1 KB. Valid text needs no steps. The budget doesn't cover indexing a damaged text, which can take 50 times its size in memory.
 
-**The demo** repairs its standard input. On any warning it writes no text, says why, and exits with 1.
+**The demo** repairs its standard input. On any warning it writes no text, says why, and exits with 1. It takes no file's name, and exits with 2 if it's given an argument that it doesn't know.
 
     stet build demo/main.stet -o tmp/demo
     printf 's:12:"s:5:"goodbye";";' | tmp/demo    # s:14:"s:7:"goodbye";";
@@ -131,15 +131,17 @@ Time grows in proportion to the dump. One of 50 MB on a single line, with a mill
   - A single reading without doubts is `:repaired`, unless a length that looks stale is left in it.
   - Anything else is `:doubtful`.
 
-**Proved of a dump**, for the values that are found in it. Finding them is only tested, and one that's missed is neither repaired nor reported. It's also only tested that each gets the right table name and first field, and that the dump fails just when something is never closed.
+**Proved of a dump**, for the values that are found in it. Finding them is only tested, and one that's missed is neither repaired nor reported. It's also only tested that each gets the right table name and first field, that `SET NAMES` is refused just when it should be, and that the dump otherwise fails just when something is never closed.
 - Looking for the values always ends, and never panics. Once they're found, no value's warning or failure makes `repair_dump` fail.
+- A dump is refused as gzip or UTF-16 exactly when it begins with those bytes, whatever else it holds.
 - A literal's escapes are undone by MySQL's rules, as literal.stet spells them out.
 - The new dump is the old one with the listed corrections made, and nothing else. No byte that isn't a digit is added, lost or changed, and no list's or object's size is changed.
 - Each correction is inside a value that's reported as repaired, and all of such a value's corrections are listed.
 - Each value outside the skipped tables is either valid and counted, or has one entry. The entries are in order, and each has its opening quote's offset and line.
 - An entry has the verdict and readings that `repair` gives its content with the whole budget. The one exception is that `:repaired` becomes `:doubtful` if a count to be corrected is written with a backslash. Spotting that backslash is only tested.
 - A value is skipped exactly when its table's name is in the list. Only values that aren't skipped are changed, counted or reported.
-- Which tables you skip makes no difference to whether the dump fails, or to the entry and the corrections of a value that isn't skipped.
+- Which tables you skip makes no difference to whether or how the dump fails, or to the entry and the corrections of a value that isn't skipped.
+- The demo writes no dump if `repair_dump` fails. If it refuses its command, it reads no input, writes no output and exits with 2. Which commands it refuses is only tested.
 
 **Checked on every call.** The package panics if one of these is false.
 - Each correction replaces a whole number by a different one, and they're in the order of the text.
@@ -154,5 +156,7 @@ Time grows in proportion to the dump. One of 50 MB on a single line, with a mill
 - That a repair gives what a careful search and replace would have written, with no entries merged or split, on 5,000 generated settings and a few large ones. On some 40,000 replacements in settings that are crowded so as to mislead it, a different text is never called repaired. Nor is it on some 13,000 settings that are serialized in the middle of a string or a payload, or on 10,000 that go through two replacements which may cancel out.
 - That a repaired dump loads as the old one does, but for its repaired values, and that repairing it again changes nothing. Those are tried, and the whole answer is compared with a model's, on 2,000 generated dumps, 4,000 damaged ones and some 16,000 short runs of syntax. The model does the loading too, so nothing has been compared with MySQL itself.
 - That a skipped table's rows come back whole, and those around them get the answer that they would with nothing skipped, on 1,000 generated dumps. On 2,000 more with tables skipped, half of them damaged, the whole answer is compared with the model's.
-- That dumps of 50 MB on one line finish: with many rows, with one long row, with one long literal, with 20,000 skipped values that would each use up the budget, and with 20,000 names to skip.
-- The limit of 4,096 levels, `Value.get` and the demo, and that the default budget repairs 5 MB. Time and memory were measured by hand.
+- That nothing in a trigger or a view inside `/*! … */` changes what's done to the rows, on 1,000 generated dumps. That an unsafe `SET NAMES` is refused wherever it stands, on 1,000, and that its words do nothing where they don't count, on 1,000 more. Some 13,000 short runs of syntax in such comments and among those words are compared with the model.
+- That a statement which is cut in its rows fails, unless that's just after a whole row, at every word or symbol of 100 generated ones.
+- That dumps of 50 MB on one line finish: with many rows, with one long row, with one long literal, with one long `/*! … */`, with 20,000 skipped values that would each use up the budget, and with 20,000 names to skip.
+- The limit of 4,096 levels, `Value.get` and the rest of the demo, and that the default budget repairs 5 MB. Time and memory were measured by hand.
