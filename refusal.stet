@@ -23,7 +23,7 @@ Refused is Shown {
   }
 }
 
-// Fails if the dump's first bytes show that it isn't plain text, in which no row would be found.
+// No row would be found in a dump that's gzipped or in UTF-16, so it would pass as clean.
 pub fn check_start(dump: [u8]) fails Refused {
   match dump {
     [0x1f, 0x8b, ..] => fail Refused { what: :gzip, offset: 0 }

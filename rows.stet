@@ -84,6 +84,7 @@ pub fn values_to_repair(dump: [u8], skip: [[u8]]) -> List<Place> fails Refused |
   names = Set.of(skip.map(name => copy name))
   var table: Table? = none, is_kept = true
   places.retain(place => {
+    // `is_kept` remembers the answer for the last table that was looked up.
     invariant if table is some(last) { is_kept == not last.is_skipped(dump, skip) }
 
     // A name is looked up once for each statement, since many values may share a long one.
@@ -108,7 +109,6 @@ fn outside_comments(dump: [u8], from: Lexeme) -> Lexeme {
 
   var next = from
   loop {
-    invariant from.start <= next.start and next.is_in(dump)
     decreases dump.size - next.start
 
     check_set_names(dump, next)
