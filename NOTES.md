@@ -1,38 +1,28 @@
 # Notes
 
-## Open questions
-None.
-
 ## Rules that must always hold
 1. Valid text comes back unchanged, whatever the budget.
-2. A repair changes only counts, and lists each one that it changed. The content between them is never touched.
-3. The text that comes back is valid, and the value that comes back is what that text says.
-4. Among the readings with the fewest doubts, the one with the fewest corrections wins.
-5. A tie or an exhausted budget is always reported, and the search never takes more steps than its budget.
-6. My entries are never merged or split without a warning, just because that needs fewer corrections.
-7. A text is called repaired only when it has exactly one reading without doubts.
-8. If a search and replace leaves my text invalid, and the text I meant has no doubts, I get that text or a warning, and never a different text called repaired. The exception is a string that's left alone, in which every stale length still fits by chance.
-9. A text is never called repaired while a string or payload that was left alone holds a length that doesn't fit.
-10. That warning changes no reading: I get the same text and the same corrections as without it.
-11. Loading a repaired dump gives the same tables, rows and fields as the old, except that each value reported as repaired holds its repaired text.
-12. The two dumps differ only in the listed counts, and repairing the new one changes nothing.
-13. Each value in a dump gets the answer that its content would get alone, with the whole budget to itself. The exception is one that would be `:repaired`, in which a count to be corrected is written with a backslash. That's `:doubtful`, with the same reading.
-14. A value with a warning or a failure stays byte for byte, and doesn't stop the others. Nothing but values is changed or reported.
-15. A dump in which a literal, a backtick, a `/*` comment or a row is never closed fails with the offset where that opens, and no dump comes back. That goes for a skipped table too, but a refusal comes first. If a statement ends straight after the `VALUES` that starts its rows, or after the comma that follows a row, that's such a row, and opens at the `VALUES` or the comma.
-16. Time grows in proportion to the dump, even one of 50 MB on a single line.
-17. A skipped table's rows come back byte for byte. They hold no values, so nothing in them is searched, corrected, counted or reported.
-18. Skipping a table never changes what's done to, or reported of, a value in another table. Offsets and lines count from the start of the whole dump.
-19. What a trigger's or view's properly quoted strings hold never changes what's done to my rows.
-20. A refused dump or command writes no dump. A refusal comes before any other failure, and doesn't depend on what's skipped.
+2. A repair changes only counts, and lists each one that it changed. The text that comes back is valid, and the value that comes back is what that text says.
+3. Among the readings with the fewest doubts, the one with the fewest corrections wins.
+4. A tie or an exhausted budget is always reported, and the search never takes more steps than its budget.
+5. A text is called repaired only when it has exactly one reading without doubts, and no length in that reading looks stale. So my entries are never merged or split without a warning, just because that needs fewer corrections. If a search and replace leaves my text invalid, and the text I meant has no doubts, I get that text or a warning, unless every stale length in a string that's left alone still fits by chance.
+6. Each value in a dump gets the answer that its content would get alone, with the whole budget to itself, and none stops the others. The exception is that `:repaired` becomes `:doubtful`, with the same reading, if a count to be corrected is written with a backslash. Only values are reported, and only the listed counts of the repaired ones change. So the new dump loads as the old one does, but with those values' repaired texts, and repairing it again changes nothing.
+7. A skipped table's rows come back byte for byte, and nothing in them is searched, counted or reported. Skipping changes nothing for a value in another table, not even its offset or line.
+8. What a trigger's or view's properly quoted strings hold never changes what's done to my rows.
+9. A dump in which a literal, a backtick, a `/*` comment or a row is never closed fails with the offset where that opens. If a statement ends straight after the `VALUES` that starts its rows, or after the comma that follows a row, that's such a row, and opens at the `VALUES` or the comma.
+10. A dump that fails or is refused gives no new dump, and nor does a command that's refused. A refusal comes before any other failure, and neither depends on what's skipped.
+11. Time grows in proportion to the dump, even one of 50 MB on a single line.
+
+## Doubts, and lengths that look stale
+- A reading has one doubt for each value that it hides in a string whose count it changes, one for each key or value that a list has beyond its stated size, and one for each list that's shorter than stated.
+- A value is hidden if it's spelled out where one could start: at the start of the string, or straight after `";`, `}` or another value's opening. What a nested serialized string holds is read, and so isn't hidden.
+- A length that looks stale makes a text `:doubtful` that would be `:repaired`. It isn't a doubt, doesn't affect which reading wins, and takes no steps of the budget. It's stated by an opening (`s:`, `E:`, `O:` or `C:`) that's either *unread* or a *misfit*.
+- An opening is unread if it's in a stale string or payload, anywhere but where a value could start.
+- An opening is a misfit if it's in a string or payload that's left alone, however deep, and doesn't fit there. That goes for keys and enum cases too, and for strings inside a nested string that's being repaired. It fits if any class name is as long as stated, and any string or payload has its closer just where its count says, wholly within the content that was left alone. List sizes there don't matter, and what runs past the content's end isn't an opening.
 
 ## Other rules
 - Only the quoted format is read: `s:5:"hello";`, and not SPEC.md's `s:5:hello`.
 - A text is valid even if a serialized string inside it is damaged. In a damaged text too, a string that ends where its count says is left alone. To repair what such a string holds, pass its bytes to `repair`.
-- A text that would be `:repaired` is `:doubtful` if a string or payload that's left alone holds an opening (`s:`, `E:`, `O:` or `C:`) that doesn't fit. That goes for keys and enum cases too, and for strings inside a nested string that's being repaired. It isn't a doubt, doesn't affect which reading wins, and takes no steps of the budget.
-- Such an opening may stand anywhere in the content, however deep, but one that runs past the content's end isn't an opening. It fits if any class name is as long as stated, and any string or payload has its closer just where its count says, wholly within the content that was left alone. List sizes there don't matter.
-- A reading has one doubt for each value that it hides in a string whose count it changes, one for each key or value that a list has beyond its stated size, and one for each list that's shorter than stated.
-- A value is hidden if it's spelled out where one could start: at the start of the string, or straight after `";`, `}` or another value's opening. What a nested serialized string holds is read, and so isn't hidden.
-- An opening that states a length (`s:`, `E:`, `O:` or `C:`) anywhere else in a stale string or payload isn't a doubt, and doesn't affect which reading wins. But a text that would be `:repaired` is then `:doubtful`, since that length may be stale too.
 - The payload of an `ArrayObject` or its like isn't one value, and isn't repaired inside. Only its own length is corrected.
 - If a second reading without doubts, or one of two tied readings, nests more than 4,096 deep, `repair` fails with `:too_deep`. It also does, without a search, if a stale count leads the strict parser that deep, though the text that was meant may be shallow.
 - Whitespace may follow the value, and is kept. Nothing else may, and nothing may come before it.
