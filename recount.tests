@@ -341,3 +341,13 @@ test "serialized text that's escaped is only content" {
   content = `{"v":"s:23:\"https://example.org\";"}`
   expect summary("s:41:\"{content}\";") == ["repaired", "s:37:\"{content}\";"]
 }
+
+test "damage to more than counts is called repaired, if changing a count explains it" {
+  (text, start, end, stated, actual) = each(
+    (`a:1:{i:0;s:2:"hi";}o, whole world";}`, 11, 12, 2, 19),  // A longer value's end is left over.
+    (`a:1:{s:3:"css";s:500:"a{content:"x";}`, 17, 20, 500, 12),  // It was cut short.
+  )
+  expect repair(text) is :repaired(reading)
+    and reading.corrections
+      == [Correction { kind: :string_length, start, end, stated, actual, nesting: 0 }]
+}

@@ -14,6 +14,16 @@ test "a repair is written out, and its corrections are logged" {
   expect run(`s:3:"hello";`) == (0, `s:5:"hello";`, ["byte 2: string_length 3 is now 5"])
 }
 
+test "each correction is logged with its kind, in the order of the text" {
+  (code, output, log) = run(`O:1:"Site":1:{s:1:"x";C:1:"AB":1:{xy}}`)
+  expect code == 0 and output == `O:4:"Site":1:{s:1:"x";C:2:"AB":2:{xy}}`
+  expect log == [
+    "byte 2: class_name_length 1 is now 4",
+    "byte 24: class_name_length 1 is now 2",
+    "byte 31: payload_length 1 is now 2",
+  ]
+}
+
 test "nothing is written for a doubtful reading or a tie" {
   expect run(each(`a:2:{i:0;N;}`, `a:1:{i:0;s:1:"a";i:1;s:1:"b";}`)) is (1, "", [_])
 }
@@ -29,6 +39,13 @@ test "a dump with nothing left damaged exits with 0" {
   dump = `INSERT INTO t VALUES (1,'s:1:"ab";'),(2,'a:0:{}'),(3,'s:0:"";');`
   expect run(dump, ["--dump"]) == (0, dump.replace("s:1:", "s:2:"), ["2 valid, 1 repaired, 0 left"])
   expect run("", ["--dump"]) == (0, "", ["0 valid, 0 repaired, 0 left"])
+}
+
+test "a dump that has been repaired is valid the next time" {
+  dump = `INSERT INTO t VALUES (1,'a:1:{s:4:"home";s:8:"new.example";}');`
+  repaired = dump.replace("s:8:", "s:11:")
+  expect run(dump, ["--dump"]) == (0, repaired, ["0 valid, 1 repaired, 0 left"])
+  expect run(repaired, ["--dump"]) == (0, repaired, ["1 valid, 0 repaired, 0 left"])
 }
 
 test "a dump with values left damaged is written, with a line for each, and exits with 1" {
@@ -48,6 +65,18 @@ test "a dump with values left damaged is written, with a line for each, and exit
         "0 valid, 1 repaired, 2 left",
       ],
     )
+}
+
+test "a tie and an ambiguity in a dump are each named" {
+  dump = `INSERT INTO t VALUES (1,'a:1:{i:0;s:1:"a";i:1;s:1:"b";}'),`
+    + `(2,'a:1:{s:24:"/a";s:49:"a:1:{s:4:"link";s:24:"/b";}";}');`
+  (code, output, log) = run(dump, ["--dump"])
+  expect code == 1 and output == dump
+  expect log == [
+    "line 1, byte 24, table t, first field 1: tied",
+    "line 1, byte 61, table t, first field 2: ambiguous",
+    "0 valid, 0 repaired, 2 left",
+  ]
 }
 
 test "a first field can't break its line of the log" {

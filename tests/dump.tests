@@ -304,3 +304,23 @@ test "a dump that's cut where a row should start fails at the comma or the VALUE
 test "a dump needs no semicolon after its last row" {
   expect changes(repair_dump(stale_row.trim_suffix(";"))) == [(27, 28, 2)]
 }
+
+test "a client's command that has no semicolon hides the statement after it" {
+  answer = repair_dump("use shop\n{stale_row}\n{stale_row}")
+  expect changes(answer) == [(74, 75, 2)] and answer.valid == 0
+  expect places(answer) == [(71, 3, "t", "1")] and verdicts(answer) == [:repaired]
+}
+
+test "an executable comment in a row adds no field, and doesn't end the row" {
+  dump = one_stale_row("log") + "\n" + `INSERT INTO t VALUES (/*! 6, */7,'s:1:"ab";' /*! ); */);`
+  answer = repair_dump(dump, skip: ["log"])
+  expect changes(answer) == [(76, 77, 2)]
+  expect places(answer) == [(73, 2, "t", "7")] and verdicts(answer) == [:repaired]
+}
+
+test "SET NAMES is refused even if only its NAMES is in an executable comment" {
+  dump = `INSERT INTO t VALUES (1,'a:1:{'); ` + "SET /*!40101 NAMES */ `Big5`;"
+  refusal = Refused { what: :character_set(:big5), offset: 34 }
+  expect repair_dump(dump) fails Refused(given) and given == refusal
+  expect repair_dump(dump, skip: ["t"]) fails Refused(given) and given == refusal
+}
