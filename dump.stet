@@ -5,7 +5,7 @@ part of recount
 import ./lexeme
 import ./literal { as_written, content_of, is_quoted }
 import ./refusal
-import ./rows { Place, are_in_order_in, find_values, values_to_repair }
+import ./rows { Place, are_in_order_in, find_values, not_skipped, values_to_repair }
 
 pub type Unclosed = lexeme.Unclosed
 pub type Enclosure = lexeme.Enclosure
@@ -59,105 +59,49 @@ pub fn repair_dump(dump: [u8], budget: Size = default_budget, skip: [[u8]] = [])
   claim if fails Refused(refusal) { find_values(dump) fails Refused(same) and same == refusal }
   claim if fails Unclosed(open) { find_values(dump) fails Unclosed(same) and same == open }
 
-  // The values that are accounted for are just those whose tables aren't skipped.
-  claim if succeeds and find_values(dump) returns places {
-    result.valid + result.entries.size
-      == places.count(place => not place.table.is_skipped(dump, skip))
+  // The values that are changed, counted or reported are just those whose tables aren't skipped.
+  claim if succeeds and find_values(dump) returns found {
+    result.accounts_for(dump, not_skipped(found, dump, skip), budget)
   }
 
-  claim if succeeds and values_to_repair(dump, skip) returns places {
-    every place in places {
-      is_dealt_with(dump, place, budget, result.entries, result.corrections)
-    }
-  }
+  repair_values(dump, values_to_repair(dump, skip), budget)
+}
 
-  claim if succeeds and find_values(dump) returns places {
-    every entry in result.entries {
-      any place in places {
-        not place.table.is_skipped(dump, skip) and entry.is_about(dump, place, budget)
-      }
-    }
-  }
+fn repair_values(dump: [u8], places: [Place], budget: Size) -> DumpRepair {
+  proved require are_in_order_in(dump, places)
+  claim result.accounts_for(dump, places, budget) and keep_list_sizes(result.corrections)
 
-  claim if succeeds {
-    every i in 1..result.entries.size { result.entries[i - 1].offset < result.entries[i].offset }
-  }
-
-  // Nothing is changed outside the values that are reported as repaired, or in a skipped table.
-  claim if succeeds and values_to_repair(dump, skip) returns places {
-    every each in result.corrections { is_in_repaired(each, places, result.entries) }
-  }
-
-  claim if succeeds and find_values(dump) returns places {
-    every each in result.corrections {
-      any place in places {
-        not place.table.is_skipped(dump, skip) and is_change_to(each, dump, place, budget)
-      }
-    }
-  }
-
-  var corrections = List<Correction>(), valid = 0, entries = List<DumpEntry>()
+  var answer = DumpRepair { dump: [], corrections: [], valid: 0, entries: [] }
   var line = 1, counted_to = 0
-  places = values_to_repair(dump, skip)
   for done, place in places {
-    invariant valid + entries.size == done
+    invariant answer.accounts_for(dump, places[..done], budget)
+    invariant keep_list_sizes(answer.corrections)
     invariant counted_to == if done == 0 { 0 } else { places[done - 1].literal.start }
     invariant line == 1 + dump[..counted_to].count(byte => byte == '\n')
-    invariant every at in 0..done {
-      is_dealt_with(dump, places[at], budget, entries, corrections)
-    }
 
-    invariant keep_list_sizes(corrections)
-    invariant every entry in entries { done > 0 and entry.offset <= counted_to }
-    invariant every i in 1..entries.size { entries[i - 1].offset < entries[i].offset }
-    invariant every entry in entries {
-      any each in places { entry.is_about(dump, each, budget) }
-    }
-
-    invariant every each in corrections { is_in_repaired(each, places, entries) }
-    invariant every each in corrections {
-      any other in places { is_change_to(each, dump, other, budget) }
-    }
-
+    spec before = answer
     offset = place.literal.start
     line += dump[counted_to..offset].count(byte => byte == '\n')
     counted_to = offset
-    (verdict, changes) = repair_literal(dump[offset..place.literal.end], budget) else {
-      valid += 1
-      continue
+    if repair_literal(dump[offset..place.literal.end], budget) is some((verdict, changes)) {
+      table = dump[place.table.start..place.table.end]
+      first_field = dump[place.first_field.start..place.first_field.end]
+      answer.entries.push(DumpEntry { offset, line, table, first_field, verdict })
+      answer.corrections.append(moved_by(changes, offset))
+      proof one_more_entry(dump, places, done, budget, before, answer)
+    } else {
+      answer.valid += 1
+      proof one_more_valid(dump, places, done, budget, before, answer)
     }
-
-    spec earlier = entries
-    entries.push(DumpEntry {
-      offset,
-      line,
-      table: dump[place.table.start..place.table.end],
-      first_field: dump[place.first_field.start..place.first_field.end],
-      verdict,
-    })
-
-    moved = moved_by(changes, offset)
-    proof one_more_value(corrections, moved, places, done, earlier, entries)
-    prove every each in changes { each.start < each.end }
-    prove every each in moved { offset < each.start < each.end < place.literal.end }
-    prove every i in 0..changes.size { is_moved(moved[i], changes[i], offset) }
-    prove every each in moved { is_change_to(each, dump, place, budget) }
-    spec listed = corrections
-    corrections.append(moved)
-    prove every at in 0..done {
-      is_dealt_with(dump, places[at], budget, entries, corrections)
-    } by {
-      stays_dealt_with(dump, places[at], budget, earlier, listed, entries, corrections)
-    }
-
-    prove every i in 0..changes.size { is_moved(corrections[listed.size + i], changes[i], offset) }
-    prove is_dealt_with(dump, place, budget, entries, corrections)
   }
 
-  DumpRepair { dump: corrected(dump, corrections), corrections, valid, entries }
+  answer.dump = corrected(dump, answer.corrections)
+  answer
 }
 
 fn moved_by(corrections: [Correction], offset: Size) -> List<Correction> {
+  claim are_moved(result, corrections, offset)
+
   corrections.map(each => Correction { ..each, start: offset + each.start, end: offset + each.end })
 }
 
@@ -203,6 +147,67 @@ fn repair_literal(literal: [u8], budget: Size) -> (Verdict, List<Correction>)? {
   }
 }
 
+// Says that the entries, the corrections and the count of valid values are those of just these
+// values. The first two lines say that no value is left out, and the rest that nothing is added.
+spec fn DumpRepair.accounts_for(self, dump: [u8], places: [Place], budget: Size) -> Bool {
+  @valid + @entries.size == places.size
+    and (every place in places { @deals_with(dump, place, budget) })
+    and (every entry in @entries {
+      any place in places { entry.is_about(dump, place, budget) }
+    })
+    and (every i in 1..@entries.size { @entries[i - 1].offset < @entries[i].offset })
+    and every each in @corrections {
+      any place in places {
+        is_change_to(each, dump, place, budget) and @says_repaired(place)
+      }
+    }
+}
+
+// What the value's literal gets alone. It's none for a valid value, and for a place that holds no
+// literal, which `find_values` never gives.
+spec fn answer_at(dump: [u8], place: Place, budget: Size) -> (Verdict, List<Correction>)? {
+  literal = try dump.slice(place.literal.start, place.literal.end)
+  if literal.size > Size.max_items() or not is_quoted(literal) { return none }
+  repair_literal(literal, budget)
+}
+
+// Says that the value is valid, or else has an entry, and has all of its corrections listed.
+spec fn DumpRepair.deals_with(self, dump: [u8], place: Place, budget: Size) -> Bool {
+  (_, changes) = answer_at(dump, place, budget) else return true
+  (any entry in @entries { entry.offset == place.literal.start }) and every change in changes {
+    any each in @corrections { is_moved(each, change, place.literal.start) }
+  }
+}
+
+spec fn DumpRepair.says_repaired(self, place: Place) -> Bool {
+  any entry in @entries {
+    entry.offset == place.literal.start and entry.verdict is :repaired
+  }
+}
+
+spec fn DumpEntry.is_about(self, dump: [u8], place: Place, budget: Size) -> Bool {
+  (verdict, _) = answer_at(dump, place, budget) else return false
+  @offset == place.literal.start
+    and @line == 1 + dump[..@offset].count(byte => byte == '\n')
+    and dump.slice(place.table.start, place.table.end) == @table
+    and dump.slice(place.first_field.start, place.first_field.end) == @first_field
+    and identical(@verdict, verdict)
+    and is_verdict_alone(dump[@offset..place.literal.end], budget, @verdict)
+}
+
+// Says that the correction is inside the value, and is one that its literal gets alone.
+spec fn is_change_to(correction: Correction, dump: [u8], place: Place, budget: Size) -> Bool {
+  (_, changes) = answer_at(dump, place, budget) else return false
+  place.literal.start < correction.start < correction.end < place.literal.end
+    and any change in changes { is_moved(correction, change, place.literal.start) }
+}
+
+spec fn is_moved(moved: Correction, from: Correction, offset: Int) -> Bool {
+  moved.start == offset + from.start
+    and moved.end == offset + from.end
+    and moved == Correction { ..from, start: moved.start, end: moved.end }
+}
+
 // Says that this is the answer that the literal's content gets alone, unless that corrects a count
 // which is written with a backslash.
 spec fn is_verdict_alone(literal: [u8], budget: Size, verdict: Verdict) -> Bool {
@@ -231,58 +236,5 @@ spec fn is_verdict_alone(literal: [u8], budget: Size, verdict: Verdict) -> Bool 
     :tied(one, other) => identical(outcome, :tied(one, other))
     :out_of_budget(best) => identical(outcome, :out_of_budget(best))
     :unrepairable | :too_deep => false
-  }
-}
-
-spec fn DumpEntry.is_about(self, dump: [u8], place: Place, budget: Size) -> Bool {
-  literal = dump.slice(place.literal.start, place.literal.end) else return false
-  if literal.size > Size.max_items() or not is_quoted(literal) { return false }
-  (verdict, _) = repair_literal(literal, budget) else return false
-  @offset == place.literal.start
-    and @line == 1 + dump[..@offset].count(byte => byte == '\n')
-    and dump.slice(place.table.start, place.table.end) == @table
-    and dump.slice(place.first_field.start, place.first_field.end) == @first_field
-    and identical(@verdict, verdict)
-    and is_verdict_alone(literal, budget, @verdict)
-}
-
-spec fn is_moved(moved: Correction, from: Correction, offset: Int) -> Bool {
-  moved.start == offset + from.start
-    and moved.end == offset + from.end
-    and moved == Correction { ..from, start: moved.start, end: moved.end }
-}
-
-// Says that the correction is inside the value, and is one that its literal gets alone.
-spec fn is_change_to(correction: Correction, dump: [u8], place: Place, budget: Size) -> Bool {
-  literal = dump.slice(place.literal.start, place.literal.end) else return false
-  if literal.size > Size.max_items() or not is_quoted(literal) { return false }
-  (_, changes) = repair_literal(literal, budget) else return false
-  place.literal.start < correction.start < correction.end < place.literal.end
-    and any change in changes { is_moved(correction, change, place.literal.start) }
-}
-
-// Says that the value is valid, or else has an entry, and has all of its corrections listed.
-spec fn is_dealt_with(
-  dump: [u8],
-  place: Place,
-  budget: Size,
-  entries: [DumpEntry],
-  corrections: [Correction],
-) -> Bool {
-  literal = dump.slice(place.literal.start, place.literal.end) else return false
-  if literal.size > Size.max_items() or not is_quoted(literal) { return false }
-  (_, changes) = repair_literal(literal, budget) else return true
-  (any entry in entries { entry.offset == place.literal.start }) and every change in changes {
-    any each in corrections { is_moved(each, change, place.literal.start) }
-  }
-}
-
-spec fn is_in_repaired(correction: Correction, places: [Place], entries: [DumpEntry]) -> Bool {
-  any place in places {
-    place.literal.start < correction.start
-      and correction.end < place.literal.end
-      and any entry in entries {
-        entry.offset == place.literal.start and entry.verdict is :repaired
-      }
   }
 }

@@ -3,7 +3,7 @@
 import ./recount {
   Outcome, Problem, has_the_same_correction, has_the_same_entry, repair, repair_dump,
 }
-import ./rows { Place, find_values, values_to_repair }
+import ./rows { find_values, not_skipped }
 import ./search { more_steps_find_the_same }
 
 type Answer = returned(Outcome) | failed(Problem)
@@ -39,7 +39,7 @@ pub fn skipping_changes_no_other_value(
   first = repair_dump(dump, budget, one)
   second = repair_dump(dump, budget, other)
   spec is_kept = not place.table.is_skipped(dump, other)
-  kept = values_to_repair(dump, other)
+  spec kept = not_skipped(places, dump, other)
   prove if is_kept { kept.has(place) }
   prove every entry in first.entries {
     if is_kept and entry.offset == place.literal.start {

@@ -29,6 +29,10 @@ pub spec fn Table.is_skipped(self, dump: [u8], skip: [[u8]]) -> Bool {
   dump.size <= Size.max_items() and @is_in(dump) and any name in skip { name == @name_in(dump) }
 }
 
+pub spec fn not_skipped(places: [Place], dump: [u8], skip: [[u8]]) -> [Place] {
+  places.filter(place => not place.table.is_skipped(dump, skip))
+}
+
 pub spec fn are_in_order_in(dump: [u8], places: [Place]) -> Bool {
   (every place in places {
     place.table.is_in(dump)
@@ -68,14 +72,7 @@ pub fn values_to_repair(dump: [u8], skip: [[u8]]) -> List<Place> fails Refused |
   claim succeeds == find_values(dump) returns _
   claim if fails Refused(refusal) { find_values(dump) fails Refused(same) and same == refusal }
   claim if fails Unclosed(open) { find_values(dump) fails Unclosed(same) and same == open }
-  claim if find_values(dump) returns found {
-    succeeds and result == found.filter(place => not place.table.is_skipped(dump, skip))
-  }
-
-  claim if succeeds and find_values(dump) returns found {
-    every place in result { found.has(place) and not place.table.is_skipped(dump, skip) }
-  }
-
+  claim if find_values(dump) returns found { succeeds and result == not_skipped(found, dump, skip) }
   claim if succeeds { are_in_order_in(dump, result) }
 
   var places = find_values(dump)
