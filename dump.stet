@@ -64,9 +64,12 @@ pub fn repair_dump(dump: [u8], budget: Size = default_budget, skip: [[u8]] = [])
     result.accounts_for(dump, not_skipped(found, dump, skip), budget)
   }
 
-  repair_values(dump, values_to_repair(dump, skip), budget)
+  var answer = repair_values(dump, values_to_repair(dump, skip), budget)
+  answer.dump = corrected(dump, answer.corrections)
+  answer
 }
 
+// Gives all of the answer but its dump, which is made once `places` has been freed.
 fn repair_values(dump: [u8], places: [Place], budget: Size) -> DumpRepair {
   proved require are_in_order_in(dump, places)
   claim result.accounts_for(dump, places, budget) and keep_list_sizes(result.corrections)
@@ -95,7 +98,6 @@ fn repair_values(dump: [u8], places: [Place], budget: Size) -> DumpRepair {
     }
   }
 
-  answer.dump = corrected(dump, answer.corrections)
   answer
 }
 
