@@ -6,11 +6,14 @@ import ./literal { content_of, is_quoted, literal_size }
 // A :name stands in backticks. A :symbol is one byte that's no part of anything else.
 pub type Kind = word | name | literal | symbol(u8) | end_of_dump
 
-// If it stands in an executable comment, `comment` is where that opens.
-pub data Lexeme { kind: Kind, start: Size, end: Size, comment: Size? }
+// The last field is none unless the lexeme stands in an executable comment.
+pub data Lexeme { kind: Kind, start: Size, end: Size, executable_comment_start: Size? }
 
 pub spec fn Lexeme.is_in(self, dump: [u8]) -> Bool {
-  if @kind is :end_of_dump { return @start == @end == dump.size and @comment is none }
+  if @kind is :end_of_dump {
+    return @start == @end == dump.size and @executable_comment_start is none
+  }
+
   @start < @end <= dump.size and (@kind is not :literal or is_quoted(dump[@start..@end]))
 }
 
@@ -41,32 +44,32 @@ pub fn first_lexeme(dump: [u8]) -> Lexeme fails Unclosed {
 pub fn lexeme_after(dump: [u8], last: Lexeme) -> Lexeme fails Unclosed {
   require last.end <= dump.size
 
-  lexeme_from(dump, last.end, last.comment)
+  lexeme_from(dump, last.end, last.executable_comment_start)
 }
 
 // Returns the first lexeme at or after `from`.
-fn lexeme_from(dump: [u8], from: Size, open_comment: Size?) -> Lexeme fails Unclosed {
+fn lexeme_from(dump: [u8], from: Size, open_comment_start: Size?) -> Lexeme fails Unclosed {
   require from <= dump.size
   claim if succeeds { from <= result.start and result.is_in(dump) }
 
-  (start, comment) = after_blanks(dump, from, open_comment)
+  (start, executable_comment_start) = after_blanks(dump, from, open_comment_start)
   rest = dump[start..]
   first = rest.first() else {
-    if comment is some(offset) { fail Unclosed { what: :comment, offset } }
-    return Lexeme { kind: :end_of_dump, start, end: start, comment }
+    if executable_comment_start is some(offset) { fail Unclosed { what: :comment, offset } }
+    return Lexeme { kind: :end_of_dump, start, end: start, executable_comment_start }
   }
 
   if first is '\'' | '"' {
     size = literal_size(rest) else fail Unclosed { what: :literal, offset: start }
-    Lexeme { kind: :literal, start, end: start + size, comment }
+    Lexeme { kind: :literal, start, end: start + size, executable_comment_start }
   } else if first == '`' {
     size = name_size(rest) else fail Unclosed { what: :name, offset: start }
-    Lexeme { kind: :name, start, end: start + size, comment }
+    Lexeme { kind: :name, start, end: start + size, executable_comment_start }
   } else if is_in_words(first) {
     size = rest.find_where(byte => not is_in_words(byte)) else rest.size
-    Lexeme { kind: :word, start, end: start + size, comment }
+    Lexeme { kind: :word, start, end: start + size, executable_comment_start }
   } else {
-    Lexeme { kind: :symbol(first), start, end: start + 1, comment }
+    Lexeme { kind: :symbol(first), start, end: start + 1, executable_comment_start }
   }
 }
 
@@ -93,8 +96,8 @@ pub fn unquoted(written: [u8]) -> List<u8> {
 }
 
 // Returns where the next lexeme starts, and where any executable comment that it stands in opens.
-fn after_blanks(dump: [u8], from: Size, open_comment: Size?) -> (Size, Size?) fails Unclosed {
-  var at = from, comment = open_comment
+fn after_blanks(dump: [u8], from: Size, open_comment_start: Size?) -> (Size, Size?) fails Unclosed {
+  var at = from, comment_start = open_comment_start
   while at < dump.size {
     rest = dump[at..]
     if rest[0] is ' ' | 9..=13 {
@@ -102,22 +105,22 @@ fn after_blanks(dump: [u8], from: Size, open_comment: Size?) -> (Size, Size?) fa
     } else if rest.starts_with("--") or rest.starts_with("#") {
       at += rest.find_or_end('\n')
     } else if rest.starts_with("/*") {
-      if comment is none and executable_opening_size(rest) is some(size) {
-        comment = at
+      if comment_start is none and executable_opening_size(rest) is some(size) {
+        comment_start = at
         at += size
       } else {
         inside = rest[2..].find_bytes("*/") else fail Unclosed { what: :comment, offset: at }
         at += inside + 4
       }
-    } else if comment is not none and rest.starts_with("*/") {
-      comment = none
+    } else if comment_start is not none and rest.starts_with("*/") {
+      comment_start = none
       at += 2
     } else {
       break
     }
   }
 
-  (at, comment)
+  (at, comment_start)
 }
 
 // The opening includes any version number, which a word may follow with no space between them.

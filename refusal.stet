@@ -33,10 +33,15 @@ pub fn check_start(dump: [u8]) fails Refused {
 }
 
 // Fails if this lexeme starts a `SET NAMES` that gives an unsafe character set.
-pub fn check_set_names(dump: [u8], first: Lexeme) fails Refused | Unclosed {
+pub inline fn check_set_names(dump: [u8], first: Lexeme) fails Refused | Unclosed {
   proved require first.is_in(dump)
 
-  if not first.is_keyword(dump, "SET") { return }
+  if first.is_keyword(dump, "SET") { check_after_set(dump, first) }
+}
+
+fn check_after_set(dump: [u8], first: Lexeme) fails Refused | Unclosed {
+  proved require first.is_in(dump)
+
   second = lexeme_after(dump, first)
   if not second.is_keyword(dump, "NAMES") { return }
   third = lexeme_after(dump, second)

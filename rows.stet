@@ -1,8 +1,9 @@
 // Finds the values in the rows of a MySQL dump.
 
-import ./lexeme { Kind, Lexeme, Unclosed, first_lexeme, lexeme_after, unquoted }
+import ./lexeme { Kind, Lexeme, Unclosed, unquoted }
 import ./literal { content_of, is_quoted }
-import ./refusal { Refused, check_set_names, check_start }
+import ./refusal { Refused }
+import ./scan { first_or_refuse, next_or_refuse }
 import ./token { token_at }
 
 pub data Span { start: Size, end: Size }
@@ -50,8 +51,7 @@ pub fn find_values(dump: [u8]) -> List<Place> fails Refused | Unclosed {
   claim (dump.starts_with([0xff, 0xfe]) or dump.starts_with([0xfe, 0xff]))
     == (fails Refused { what: :utf16, offset: 0 })
 
-  check_start(dump)
-  var reader = Reader { dump, next: outside_comments(dump, first_lexeme(dump)) }
+  var reader = Reader { dump, next: first_or_refuse(dump) }
   while reader.next.kind is not :end_of_dump {
     decreases dump.size - reader.next.start
 
@@ -98,22 +98,6 @@ pub fn values_to_repair(dump: [u8], skip: [[u8]]) -> List<Place> fails Refused |
   places
 }
 
-// Returns the first lexeme, from this one on, that isn't in an executable comment. Those hold no
-// rows, and end no statement. A `SET NAMES` counts in them too, so it's checked on the way.
-fn outside_comments(dump: [u8], from: Lexeme) -> Lexeme {
-  proved require from.is_in(dump)
-  claim if succeeds { from.start <= result.start and result.is_in(dump) }
-
-  var next = from
-  loop {
-    decreases dump.size - next.start
-
-    check_set_names(dump, next)
-    if next.comment is none { return next }
-    next = lexeme_after(dump, next)
-  }
-}
-
 // `next` hasn't been read yet, and `read_to` is the end of the lexeme before it.
 type Reader {
   dump: [u8],
@@ -132,20 +116,16 @@ type Reader {
     @dump == old @dump and @read_to >= old @read_to and @next.start >= old @next.start
   }
 
-fn Reader.advance(edit self) {
+// This and `eat` run for nearly every lexeme, so they're inline.
+inline fn Reader.advance(edit self) {
   claim if succeeds { @read_to == old @next.end }
 
-  following = lexeme_after(@dump, @next)
+  following = next_or_refuse(@dump, @next)
   @read_to = @next.end
   @next = following
-
-  // Making this call for every lexeme would slow a dump of numbers by half.
-  if @next.comment is not none or @next.is_keyword(@dump, "SET") {
-    @next = outside_comments(@dump, @next)
-  }
 }
 
-fn Reader.eat(edit self, kind: Kind) -> Bool {
+inline fn Reader.eat(edit self, kind: Kind) -> Bool {
   if @next.kind != kind { return false }
   @advance()
   true
