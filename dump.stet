@@ -5,7 +5,8 @@ part of recount
 import ./lexeme
 import ./literal { as_written, content_of, is_quoted }
 import ./refusal
-import ./rows { Place, are_in_order_in, find_values, not_skipped, values_to_repair }
+import ./rows { Place, are_in_order_in, find_values }
+import ./skip { not_skipped, values_to_repair }
 
 pub type Unclosed = lexeme.Unclosed
 pub type Enclosure = lexeme.Enclosure
@@ -86,9 +87,9 @@ fn repair_values(dump: [u8], places: [Place], budget: Size) -> DumpRepair {
     offset = place.literal.start
     line += dump[counted_to..offset].count(byte => byte == '\n')
     counted_to = offset
-    if repair_literal(dump[offset..place.literal.end], budget) is some((verdict, changes)) {
-      table = dump[place.table.start..place.table.end]
-      first_field = dump[place.first_field.start..place.first_field.end]
+    if repair_literal(place.literal.text_in(dump), budget) is some((verdict, changes)) {
+      table = place.table.span.text_in(dump)
+      first_field = place.first_field.text_in(dump)
       answer.entries.push(DumpEntry { offset, line, table, first_field, verdict })
       answer.corrections.append(moved_by(changes, offset))
       proof one_more_entry(dump, places, done, budget, before, answer)
@@ -191,7 +192,7 @@ spec fn DumpEntry.is_about(self, dump: [u8], place: Place, budget: Size) -> Bool
   (verdict, _) = answer_at(dump, place, budget) else return false
   @offset == place.literal.start
     and @line == 1 + dump[..@offset].count(byte => byte == '\n')
-    and dump.slice(place.table.start, place.table.end) == @table
+    and dump.slice(place.table.span.start, place.table.span.end) == @table
     and dump.slice(place.first_field.start, place.first_field.end) == @first_field
     and identical(@verdict, verdict)
     and is_verdict_alone(dump[@offset..place.literal.end], budget, @verdict)

@@ -3,8 +3,9 @@
 import ./recount {
   Outcome, Problem, has_the_same_correction, has_the_same_entry, repair, repair_dump,
 }
-import ./rows { find_values, not_skipped }
+import ./rows { find_values }
 import ./search { more_steps_find_the_same }
+import ./skip { is_skipped, not_skipped }
 
 type Answer = returned(Outcome) | failed(Problem)
 
@@ -38,7 +39,7 @@ pub fn skipping_changes_no_other_value(
   place = places.get(at) else return proof_only(true)
   first = repair_dump(dump, budget, one)
   second = repair_dump(dump, budget, other)
-  spec is_kept = not place.table.is_skipped(dump, other)
+  spec is_kept = not is_skipped(place.table, dump, other)
   spec kept = not_skipped(places, dump, other)
   prove if is_kept { kept.has(place) }
   prove every entry in first.entries {

@@ -9,29 +9,23 @@ import ./token { token_at }
 pub data Span { start: Size, end: Size }
 
 // Where a table is written in the dump. Its last part, such as the `t` of `db.t`, runs to its end.
-pub data Table { start: Size, last_part: Size, end: Size }
+pub data Table { span: Span, last_part_start: Size }
 
 // Where a value's literal, its table and the first field of its row are written in the dump.
 pub data Place { literal: Span, table: Table, first_field: Span }
 
 spec fn Span.is_in(self, dump: [u8]) -> Bool { @start <= @end <= dump.size }
 
-spec fn Table.is_in(self, dump: [u8]) -> Bool { @start <= @last_part <= @end <= dump.size }
+pub fn Span.text_in(self, dump: [u8]) -> [u8] { dump[@start..@end] }
 
-fn Table.name_in(self, dump: [u8]) -> List<u8> {
-  require @last_part <= @end <= dump.size
-
-  unquoted(dump[@last_part..@end])
+pub spec fn Table.is_in(self, dump: [u8]) -> Bool {
+  @span.start <= @last_part_start <= @span.end <= dump.size
 }
 
-pub spec fn Table.is_skipped(self, dump: [u8], skip: [[u8]]) -> Bool {
-  opaque
+pub fn Table.name_in(self, dump: [u8]) -> List<u8> {
+  require @last_part_start <= @span.end <= dump.size
 
-  dump.size <= Size.max_items() and @is_in(dump) and any name in skip { name == @name_in(dump) }
-}
-
-pub spec fn not_skipped(places: [Place], dump: [u8], skip: [[u8]]) -> [Place] {
-  places.filter(place => not place.table.is_skipped(dump, skip))
+  unquoted(dump[@last_part_start..@span.end])
 }
 
 pub spec fn are_in_order_in(dump: [u8], places: [Place]) -> Bool {
@@ -62,40 +56,6 @@ pub fn find_values(dump: [u8]) -> List<Place> fails Refused | Unclosed {
   // This waits for the dump's end, since every other failure comes first.
   if reader.first_open_row is some(offset) { fail Unclosed { what: :row, offset } }
   take reader.places
-}
-
-// Leaves out the values of the tables that `skip` names. The whole dump is read first, so skipping
-// can't change where another table's rows are found, or let a dump through that's cut short.
-pub fn values_to_repair(dump: [u8], skip: [[u8]]) -> List<Place> fails Refused | Unclosed {
-  claim never panics
-  claim terminates
-  claim succeeds == find_values(dump) returns _
-  claim if fails Refused(refusal) { find_values(dump) fails Refused(same) and same == refusal }
-  claim if fails Unclosed(open) { find_values(dump) fails Unclosed(same) and same == open }
-  claim if find_values(dump) returns found { succeeds and result == not_skipped(found, dump, skip) }
-  claim if succeeds { are_in_order_in(dump, result) }
-
-  var places = find_values(dump)
-  if skip.is_empty() { return places }
-
-  names = Set.of(skip.map(name => copy name))
-  var table: Table? = none, is_kept = true
-  places.retain(place => {
-    // `is_kept` remembers the answer for the last table that was looked up.
-    invariant if table is some(last) { is_kept == not last.is_skipped(dump, skip) }
-
-    // A name is looked up once for each statement, since many values may share a long one.
-    if table != place.table {
-      table = place.table
-      is_kept = not names.has(place.table.name_in(dump))
-    }
-
-    // The answer that's remembered is right for this value too.
-    prove is_kept == not place.table.is_skipped(dump, skip)
-    is_kept
-  })
-
-  places
 }
 
 // `next` hasn't been read yet, and `read_to` is the end of the lexeme before it.
@@ -176,7 +136,7 @@ fn Reader.read_up_to_values(edit self) -> Bool {
   while not @next.is_keyword(@dump, "VALUES") {
     decreases @dump.size - @next.start
 
-    if not (@eat_keyword("PARTITION") or @skip_list()) { return false }
+    if not (@eat_keyword("PARTITION") or @eat_list()) { return false }
   }
 
   true
@@ -192,12 +152,14 @@ fn Reader.read_table(edit self) -> Table? {
 
     part = @next
     if not (@eat(:word) or @eat(:name) or @eat(:literal)) { return none }
-    if not @eat(:symbol('.')) { return Table { start, last_part: part.start, end: part.end } }
+    if not @eat(:symbol('.')) {
+      return Table { span: Span { start, end: part.end }, last_part_start: part.start }
+    }
   }
 }
 
 // Returns false if there's no parenthesized list here, or it isn't closed.
-fn Reader.skip_list(edit self) -> Bool {
+fn Reader.eat_list(edit self) -> Bool {
   claim if succeeds and result { @next.start > old @next.start }
 
   if not @eat(:symbol('(')) { return false }

@@ -4,12 +4,15 @@ const sample = `'s:1:"ab";'`
 fn values(pattern: Str) -> List<(Text, Text, Text)> {
   dump = pattern.replace("@", sample)
   find_values(dump).map(place => {
-    table = Span { start: place.table.start, end: place.table.end }
-    (written(dump, table), written(dump, place.first_field), written(dump, place.literal))
+    (
+      written(dump, place.table.span),
+      written(dump, place.first_field),
+      written(dump, place.literal),
+    )
   })
 }
 
-fn written(dump: [u8], span: Span) -> Text { dump[span.start..span.end].utf8_lossy() }
+fn written(dump: [u8], span: Span) -> Text { span.text_in(dump).utf8_lossy() }
 
 test "each value is found with its table and its row's first field" {
   expect values("INSERT INTO a VALUES (1,@,2,@),(@);replace into b values(3,_binary@)")
