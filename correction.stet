@@ -1,6 +1,6 @@
 // Writes corrected counts into a text. Nothing else in the package makes a repaired text.
 
-import ./token { CountKind, is_place_of, token_at }
+import ./token { CountKind, is_place_of }
 
 // The input has the digits of `stated` at start..end, where it should have those of `actual`.
 // `nesting` is how many serialized strings the count is inside.
@@ -25,24 +25,6 @@ fn Correction.is_of_a_count(self, text: [u8]) -> Bool {
     and text[@start..@end].all(byte => byte.is_digit())
     and text[@start..@end].parse_digits(10) == @stated
     and @actual != @stated
-}
-
-// Says whether a string or payload whose length is corrected has another length inside it, after
-// other content, as in `url|s:5:"hello";`. That one is never read, and may be stale too.
-// It's for a reading without doubts, in which content that starts with a token has all been read.
-pub fn bury_a_length(text: [u8], corrections: [Correction]) -> Bool {
-  corrections.any(each => {
-    start = each.end + 2  // The count is followed by `:"` or `:{`.
-    each.kind is :string_length | :payload_length
-      and token_at(text, start) is none
-      and has_a_length(text[start..start + each.actual])
-  })
-}
-
-fn has_a_length(content: [u8]) -> Bool {
-  any at in 0..content.size {
-    token_at(content, at) is some(token) and token.states_a_length()
-  }
 }
 
 // Says whether each correction is of a count in the text, and they're in the order of the text.

@@ -6,11 +6,11 @@ part dump, proofs/dump
 
 import ./audit { are_read_as_counts }
 import ./correction {
-  are_in_openings, are_of_counts, bury_a_length, corrected, differs_only_by, keep_list_sizes,
-  without_digits,
+  are_in_openings, are_of_counts, corrected, differs_only_by, keep_list_sizes, without_digits,
 }
 import ./grammar { spells }
 import ./search { Findings, Graph, search }
+import ./stale_length { leave_a_length_unread }
 import ./strict
 import ./token
 import ./value
@@ -134,11 +134,13 @@ spec fn every_reading_is_faithful(text: [u8], outcome: Outcome) -> Bool {
 spec fn is_verdict_on(text: [u8], graph: Graph, outcome: Outcome) -> Bool {
   is_sole_reading = graph.doubts() == 0 and not graph.has_rival() and not graph.has_tie()
   graph.has_reading() and match outcome {
-    :repaired(reading) =>
-      is_sole_reading and not bury_a_length(text, reading.corrections) and not graph.keeps_misfit()
+    :repaired(reading) => is_sole_reading
+      and not leave_a_length_unread(text, reading.corrections)
+      and not graph.keeps_misfit()
     :ambiguous(_, _) => graph.doubts() == 0 and graph.has_rival() and not graph.has_tie()
     :doubtful(reading) => (graph.doubts() > 0 and not graph.has_tie())
-      or (is_sole_reading and (bury_a_length(text, reading.corrections) or graph.keeps_misfit()))
+      or (is_sole_reading
+        and (leave_a_length_unread(text, reading.corrections) or graph.keeps_misfit()))
     :tied(_, _) => graph.has_tie()
     :valid(_) | :out_of_budget(_) => false
   }
@@ -169,11 +171,11 @@ fn outcome_of(text: [u8], findings: Findings) -> Outcome fails Problem {
     return if rival.size == corrections.size { :tied(best, other) } else { :ambiguous(best, other) }
   }
 
-  // Neither a misfit nor a buried length is one of the search's doubts. If it were, a reading that
-  // swallows entries by chance could be left as the only one without any, and win unwarned.
-  is_sure =
-    findings.doubts == 0 and not findings.keeps_misfit and not bury_a_length(text, corrections)
-  if is_sure { :repaired(best) } else { :doubtful(best) }
+  if findings.doubts > 0 or findings.keeps_misfit or leave_a_length_unread(text, corrections) {
+    return :doubtful(best)
+  }
+
+  :repaired(best)
 }
 
 // One that's too deep is left out, and isn't a failure, since more steps might find a better one.

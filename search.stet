@@ -12,12 +12,13 @@ part proofs/search
 
 import ./correction { Correction, are_in_openings, keep_list_sizes }
 import ./outline { Outline }
-import ./token { Count, Token, closer, has_a_misfit, token_at }
+import ./stale_length { has_a_misfit }
+import ./token { Count, Token, closer, token_at }
 
 // `best` has the fewest corrections among the readings with the fewest doubts. `rival` is another
 // that's just as good, or failing that, another without doubts. If the search ran out of steps,
 // they're only the best so far. `keeps_misfit` says that a string or payload which `best` leaves
-// alone holds a length that doesn't fit.
+// alone holds a length that doesn't fit, as stale_length.stet describes.
 pub data Findings {
   best: List<Correction>?,
   rival: List<Correction>?,

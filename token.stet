@@ -57,27 +57,6 @@ pub fn Count.stated_end(self, text: [u8], start: Size) -> Size? {
   if text[end..].starts_with(closer(@kind)) { end } else { none }
 }
 
-// Says whether the content of a string or payload has a misfit: an opening, anywhere in it, that
-// states a length which doesn't fit there.
-pub fn has_a_misfit(content: [u8]) -> Bool {
-  any at in 0..content.size {
-    token_at(content, at) is some(token) and not token.fits(content)
-  }
-}
-
-// Says whether each length that the token states is right for this text. A list's size isn't one.
-fn Token.fits(self, text: [u8]) -> Bool {
-  if @shape is :object(class, _) | :custom(class, _) {
-    if class.length.stated != class.end - class.start { return false }
-  }
-
-  if @shape is :string(length) | :enum_case(length) | :custom(_, length) {
-    return length.stated_end(text, @end) is not none
-  }
-
-  true
-}
-
 // Returns the token that begins at `start`, if one does.
 pub fn token_at(text: [u8], start: Size) -> Token? {
   claim if result is some(token) { start < token.end <= text.size }

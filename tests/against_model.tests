@@ -116,7 +116,7 @@ fn check(text: Str) -> Text {
     [] => "unrepairable"
     [only] if only.changes.is_empty() => "valid"
     [_] if without_doubts.size > 1 => "ambiguous"
-    [only] if only.doubts > 0 or only.buries_length or only.keeps_misfit => "doubtful"
+    [only] if only.doubts > 0 or only.leaves_unread or only.keeps_misfit => "doubtful"
     [_] => "repaired"
     else => "tied"
   }

@@ -6,14 +6,14 @@
 pub data Change { start: Int, end: Int, kind: Text, stated: Int, actual: Int, nesting: Int }
 
 // A reading of the text from some place up to `end`. Its changes are in the order of the text.
-// `buries_length` says that a stale string has an opening with a length somewhere in its content.
+// `leaves_unread` says that a stale string has an opening with a length somewhere in its content.
 // `keeps_misfit` says that a string that's left alone has one whose length doesn't fit.
 pub data Candidate {
   end: Int,
   text: Text,
   doubts: Int,
   changes: List<Change>,
-  buries_length: Bool = false,
+  leaves_unread: Bool = false,
   keeps_misfit: Bool = false,
 }
 
@@ -138,7 +138,7 @@ fn joined(first: Candidate, second: Candidate) -> Candidate {
     text: first.text + second.text,
     doubts: first.doubts + second.doubts,
     changes: first.changes + second.changes,
-    buries_length: first.buries_length or second.buries_length,
+    leaves_unread: first.leaves_unread or second.leaves_unread,
     keeps_misfit: first.keeps_misfit or second.keeps_misfit,
   }
 }
@@ -187,9 +187,9 @@ fn strings(text: Str, head: Opening, length: Number, closer: Str) -> List<Candid
   for end in head.end..text.size {
     if not text[end..].starts_with(closer) { continue }
     doubts = if end == stated_end { 0 } else { hidden_values(text, head.end, end) }
-    buries_length = end != stated_end and has_length(text[head.end..end])
+    leaves_unread = end != stated_end and has_length(text[head.end..end])
     keeps_misfit = end == stated_end and has_misfit(text[head.end..end])
-    contents.push(Candidate { ..kept(text, head.end, end), doubts, buries_length, keeps_misfit })
+    contents.push(Candidate { ..kept(text, head.end, end), doubts, leaves_unread, keeps_misfit })
   }
 
   contents.retain(content => text[content.end..].starts_with(closer))
