@@ -5,6 +5,9 @@
 import io
 import recount { DumpEntry, Reading, Verdict }
 
+// A dump comes with the names of the tables to skip.
+type Command = text | dump(List<List<u8>>)
+
 type Misuse = unknown_argument(Text) | skip_without_name | skip_without_dump
 
 Misuse is Shown {
@@ -17,37 +20,59 @@ Misuse is Shown {
   }
 }
 
-fn is_flag(argument: Str) -> Bool { argument is "--dump" | "--skip" }
+fn read_command() -> Command fails Misuse {
+  var is_dump = false, is_after_skip = false
+  var names = List<List<u8>?>()  // Each --skip has an item, which is none until its name is read.
+  for argument in Env.args() {
+    // A flag isn't taken for a name, so that a forgotten one is noticed.
+    if argument == "--dump" {
+      is_dump = true
+    } else if argument == "--skip" {
+      names.push(none)
+    } else if is_after_skip {
+      names[names.size - 1] = argument.exact_bytes()
+    } else {
+      fail :unknown_argument(copy Str(argument))
+    }
 
-// A flag isn't taken for a name, so that a forgotten one is noticed.
-fn tables_to_skip() -> List<List<u8>> fails Misuse {
-  arguments = Env.args()
-  for at, argument in arguments {
-    is_after_skip = at > 0 and arguments[at - 1] == "--skip"
-    if not (is_flag(argument) or is_after_skip) { fail :unknown_argument(copy Str(argument)) }
+    is_after_skip = argument == "--skip"
   }
 
-  var names = List<List<u8>>()
-  for at, argument in arguments {
-    if argument != "--skip" { continue }
-    name = arguments.get(at + 1) else fail :skip_without_name
-    if is_flag(name) { fail :skip_without_name }
-    if not arguments.has("--dump") { fail :skip_without_dump }
-    names.push(name.exact_bytes())
+  if is_dump {
+    return :dump(names.map(name => name else fail Misuse.skip_without_name))
   }
 
-  names
+  match names {
+    [] => :text
+    [none, ..] => fail :skip_without_name
+    [some(_), ..] => fail :skip_without_dump
+  }
 }
 
-fn write(reading: Reading) {
+fn log_corrections(reading: Reading) {
   for each in reading.corrections {
     Log.line("byte {each.start}: {each.kind.name} {each.stated} is now {each.actual}")
   }
-
-  io.write_stdout(reading.text)
 }
 
-table damage(verdict: Verdict) -> Str? {
+// Returns the exit code.
+fn run_on_text() -> u8 {
+  match recount.repair(io.read_stdin()) {
+    :valid(reading) | :repaired(reading) => {
+      log_corrections(reading)
+      io.write_stdout(reading.text)
+      return 0
+    }
+    :ambiguous(_, _) => Log.line("the text can be read in more than one way")
+    :doubtful(_) => Log.line("the best reading is doubtful")
+    :tied(one, _) => Log.line("several readings tie, at {one.corrections.size} counts changed")
+    :out_of_budget(_) => Log.line("the search ran out of steps")
+  }
+
+  1
+}
+
+table why_left_damaged(verdict: Verdict) -> Str? {
   :repaired         => none
   :ambiguous(_, _)  => "ambiguous"
   :doubtful(_)      => "doubtful"
@@ -66,8 +91,8 @@ fn log_damage(entry: DumpEntry, why: Str) {
   Log.line("line {entry.line}, byte {entry.offset}, table {table}, first field {field}: {why}")
 }
 
-// Returns how many values are left damaged.
-fn write_repaired_dump(skip: [[u8]]) -> Size {
+// Returns the exit code.
+fn run_on_dump(skip: [[u8]]) -> u8 {
   // A dump that's refused, or in which something is never closed, isn't written.
   claim before io.write_stdout(_) { recount.repair_dump returned _ }
 
@@ -77,14 +102,14 @@ fn write_repaired_dump(skip: [[u8]]) -> Size {
 
   var left = 0
   for entry in answer.entries {
-    if damage(entry.verdict) is some(why) {
+    if why_left_damaged(entry.verdict) is some(why) {
       log_damage(entry, why)
       left += 1
     }
   }
 
   Log.line("{answer.valid} valid, {answer.entries.size - left} repaired, {left} left")
-  left
+  if left == 0 { 0 } else { 1 }
 }
 
 fn main() -> u8 {
@@ -92,11 +117,11 @@ fn main() -> u8 {
   claim never uses Stdin except [io.read_stdin]
 
   // A command that's refused waits for no input, and writes no output.
-  claim if tables_to_skip failed _ {
+  claim if read_command failed _ {
     succeeds and result == 2 and io.read_stdin never called and io.write_stdout never called
   }
 
-  skip = tables_to_skip() catch misuse {
+  command = read_command() catch misuse {
     Log.line("{misuse}")
     if misuse is :unknown_argument(_) {
       Log.line("usage: demo [--dump [--skip NAME]...] < INPUT > OUTPUT")
@@ -105,26 +130,12 @@ fn main() -> u8 {
     return 2
   }
 
-  if Env.args().has("--dump") {
+  match command {
+    :text => run_on_text()
     // A failure to read or write is caught too, since exit code 1 says that the dump is whole.
-    left = write_repaired_dump(skip.map(name => name[..])) catch problem {
+    :dump(skip) => run_on_dump(skip.map(name => name[..])) catch problem {
       Log.line("{problem}")
-      return 2
+      2
     }
-
-    return if left == 0 { 0 } else { 1 }
   }
-
-  match recount.repair(io.read_stdin()) {
-    :valid(reading) | :repaired(reading) => {
-      write(reading)
-      return 0
-    }
-    :ambiguous(_, _) => Log.line("the text can be read in more than one way")
-    :doubtful(_) => Log.line("the best reading is doubtful")
-    :tied(one, _) => Log.line("several readings tie, at {one.corrections.size} counts changed")
-    :out_of_budget(_) => Log.line("the search ran out of steps")
-  }
-
-  1
 }

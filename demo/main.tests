@@ -132,6 +132,11 @@ test "--skip needs --dump" {
   expect run(`s:3:"hello";`, ["--skip", "log"]) == (2, "", ["--skip needs --dump"])
 }
 
+test "without --dump, it's the first --skip whose fault is given" {
+  expect run_with("--skip log --skip") == (2, "", ["--skip needs --dump"])
+  expect run_with("--skip --skip log") == (2, "", ["--skip needs a table's name after it"])
+}
+
 const stale_row = `INSERT INTO t VALUES (1,'s:1:"ab";');`
 
 test "a good value in Shift JIS isn't made bad" {
