@@ -1,3 +1,5 @@
+import ./tests/samples { ambiguous_setting }
+
 // Returns the outcome's case and its texts, which is all that most tests need to compare.
 fn summary(text: [u8], budget: Size = default_budget) -> List<Text> {
   match repair(text, budget) {
@@ -152,16 +154,10 @@ test "a list isn't shrunk to save corrections" {
 }
 
 test "a setting that could swallow half of the next gets a warning, with both readings" {
-  // This is what replacing http://shop.staging.agency.example by https://shop.example left.
-  stale = `s:118:"a:2:{s:4:"home";s:34:"https://shop.example";`
-    + `s:4:"logo";s:40:"https://shop.example/a.png";}";`
-  meant = `s:90:"a:2:{s:4:"home";s:20:"https://shop.example";`
-    + `s:4:"logo";s:26:"https://shop.example/a.png";}";`
-  expect summary(`a:2:{i:0;` + stale + `i:1;s:33:"a:2:{i:0;s:2:"on";i:1;s:3:"off";}";}`) == [
-    "ambiguous",
-    `a:2:{i:0;` + stale + `i:1;s:33:"a:2:{i:0;s:2:"on";i:1;s:6:"off";}";}`,
-    `a:2:{i:0;` + meant + `i:1;s:33:"a:2:{i:0;s:2:"on";i:1;s:3:"off";}";}`,
-  ]
+  swallowing = ambiguous_setting.replace(`s:3:"off"`, `s:6:"off"`)
+  meant =
+    ambiguous_setting.replace("s:118:", "s:90:").replace("s:34:", "s:20:").replace("s:40:", "s:26:")
+  expect summary(ambiguous_setting) == ["ambiguous", swallowing, meant]
 }
 
 test "a key that could swallow half of its value gets that warning, or runs out of budget" {

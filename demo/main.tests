@@ -1,4 +1,5 @@
 import system { FakeEnv, FakeLog, FakeStdin, FakeStdout }
+import /tests/samples { ambiguous_setting, log_and_opt, stale_row }
 
 // Returns the exit code, the output and the log.
 fn run(input: [u8], arguments: [Text] = [], stays_open: Bool = false) -> (u8, Text, List<Text>) {
@@ -29,14 +30,11 @@ test "nothing is written for a doubtful reading or a tie" {
 }
 
 test "nothing is written for a text that can be read in more than one way" {
-  text = `a:2:{i:0;s:118:"a:2:{s:4:"home";s:34:"https://shop.example";`
-    + `s:4:"logo";s:40:"https://shop.example/a.png";}";`
-    + `i:1;s:33:"a:2:{i:0;s:2:"on";i:1;s:3:"off";}";}`
-  expect run(text) == (1, "", ["the text can be read in more than one way"])
+  expect run(ambiguous_setting) == (1, "", ["the text can be read in more than one way"])
 }
 
 test "a dump with nothing left damaged exits with 0" {
-  dump = `INSERT INTO t VALUES (1,'s:1:"ab";'),(2,'a:0:{}'),(3,'s:0:"";');`
+  dump = stale_row(ending: `,(2,'a:0:{}'),(3,'s:0:"";');`)
   expect run(dump, ["--dump"]) == (0, dump.replace("s:1:", "s:2:"), ["2 valid, 1 repaired, 0 left"])
   expect run("", ["--dump"]) == (0, "", ["0 valid, 0 repaired, 0 left"])
 }
@@ -85,18 +83,13 @@ test "a first field can't break its line of the log" {
 }
 
 test "a dump that's cut short isn't written, and exits with 2" {
-  expect run(`INSERT INTO t VALUES (1,'s:1:"ab";'),(2,'s:1:`, ["--dump"])
+  expect run(stale_row(ending: `,(2,'s:1:`), ["--dump"])
     == (2, "", ["the literal that opens at byte 40 is never closed"])
-  expect run(`INSERT INTO t VALUES (1,'s:1:"ab";'),(2;`, ["--dump"])
+  expect run(stale_row(ending: `,(2;`), ["--dump"])
     == (2, "", ["the row that opens at byte 37 is never closed"])
-  expect run(`INSERT INTO t VALUES (1,'s:1:"ab";'),`, ["--dump"])
+  expect run(stale_row(ending: ","), ["--dump"])
     == (2, "", ["the row that opens at byte 36 is never closed"])
 }
-
-const log_and_opt = "INSERT INTO `log` VALUES "
-  + `(1,'a:1:{i:0;s:5:"he'),(2,'s:1:"ab";'),(3,'s:2:"ab";');`
-  + "\nINSERT INTO `opt` VALUES "
-  + `(1,'s:1:"ab";');`
 
 fn run_with(line: Str) -> (u8, Text, List<Text>) {
   run(log_and_opt, line.split(' ').map(argument => copy argument))
@@ -137,8 +130,6 @@ test "without --dump, it's the first --skip whose fault is given" {
   expect run_with("--skip --skip log") == (2, "", ["--skip needs a table's name after it"])
 }
 
-const stale_row = `INSERT INTO t VALUES (1,'s:1:"ab";');`
-
 test "a good value in Shift JIS isn't made bad" {
   // These two characters are 表示, and the first ends with the byte of a backslash.
   dump = concat([`SET NAMES sjis; INSERT INTO t VALUES ('s:4:"`, [0x95, 0x5c, 0x8e, 0xa6], `";');`])
@@ -153,8 +144,8 @@ test "a dump in a character set that can't be read isn't written, and exits with
   )
   why = "the dump is refused: SET NAMES at byte {offset} gives {name}, "
     + "where a backslash can be half of a character"
-  expect run("{line}\n{stale_row}", ["--dump"]) == (2, "", [why])
-  expect run("{line}\n{stale_row}", ["--dump", "--skip", "t"]) == (2, "", [why])
+  expect run("{line}\n{stale_row()}", ["--dump"]) == (2, "", [why])
+  expect run("{line}\n{stale_row()}", ["--dump", "--skip", "t"]) == (2, "", [why])
 }
 
 const usage_line = "usage: demo [--dump [--skip NAME]...] < INPUT > OUTPUT"
@@ -167,13 +158,13 @@ test "a mistyped argument is named, and nothing is written" {
     ("--dump replaced.sql", "replaced.sql"),
     ("--dmp", "--dmp"),
   )
-  expect run(each(stale_row, ""), line.split(' ').map(word => copy word))
+  expect run(each(stale_row(), ""), line.split(' ').map(word => copy word))
     == (2, "", ["unknown argument {argument}", usage_line])
 }
 
 test "a comma is part of a name to skip" {
-  expect run(stale_row, ["--dump", "--skip", "x,t"])
-    == (0, stale_row.replace("s:1:", "s:2:"), ["0 valid, 1 repaired, 0 left"])
+  expect run(stale_row(), ["--dump", "--skip", "x,t"])
+    == (0, stale_row().replace("s:1:", "s:2:"), ["0 valid, 1 repaired, 0 left"])
 }
 
 // Returns the first argument that's left once the flags, and the name after each --skip, are taken.
@@ -195,18 +186,18 @@ test "every argument is either used, or refused without waiting for input" {
     return
   }
 
-  (code, output, log) = run(stale_row, arguments)
+  (code, output, log) = run(stale_row(), arguments)
   if code == 2 {
     expect output == "" and log is [why] and why.starts_with("--skip needs")
   } else {
-    expect code == 0 and (output == stale_row) == arguments.has("t")
+    expect code == 0 and (output == stale_row()) == arguments.has("t")
   }
 }
 
 test "a dump in UTF-16 isn't called clean" {
   dump = each(
-    concat([[0xff, 0xfe], stale_row.bytes.flat_map(byte => [byte, 0])]),
-    concat([[0xfe, 0xff], stale_row.bytes.flat_map(byte => [0, byte])]),
+    concat([[0xff, 0xfe], stale_row().bytes.flat_map(byte => [byte, 0])]),
+    concat([[0xfe, 0xff], stale_row().bytes.flat_map(byte => [0, byte])]),
   )
   expect run(dump, ["--dump"]) == (2, "", ["the dump is refused: byte 0 starts text in UTF-16"])
 }

@@ -3,6 +3,7 @@
 import random { Rng }
 import recount { DumpRepair, Refused, Unclosed, repair, repair_dump }
 import ./dump_model { model_refusal, model_repair, pieces_of }
+import ./samples { stale_literal }
 import ./settings { Setting, crowded_setting, written }
 
 // It's small because a search that ends in a warning can be long.
@@ -170,7 +171,7 @@ test "so does every short run of syntax, wherever in a statement it stands" {
   for a in syntax {
     for b in syntax {
       for c in syntax {
-        for tail in ["", ")", ` VALUES ('s:1:"ab";')`] {
+        for tail in ["", ")", " VALUES ({stale_literal})"] {
           _ = checked_repairs(head + a + b + c + tail)
         }
       }
@@ -259,7 +260,7 @@ test "every short run of syntax in a comment gets the model's answer" {
   for a in syntax {
     for b in syntax {
       for c in syntax {
-        _ = checked_repairs(opening + a + b + c + `*/INSERT INTO t VALUES ('s:1:"ab";')`)
+        _ = checked_repairs(opening + a + b + c + "*/INSERT INTO t VALUES ({stale_literal})")
       }
     }
   }
@@ -327,7 +328,7 @@ test "every short run of syntax among those words gets the model's answer" {
 test "a dump gets the model's answer, whichever marks of an encoding it begins with" {
   bytes: [u8] = [0x1f, 0x8b, 0xff, 0xfe, 0xef, 0xbb, 0xbf, ' ']
   start = List.filled_by(each(1..=3), _ => each(bytes))
-  for rest in ["", "'", ";SET NAMES sjis", `;INSERT INTO t VALUES ('s:1:"ab";')`] {
+  for rest in ["", "'", ";SET NAMES sjis", ";INSERT INTO t VALUES ({stale_literal})"] {
     _ = checked_repairs(concat([start, rest]))
   }
 }

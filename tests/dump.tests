@@ -3,6 +3,7 @@
 import recount {
   CharacterSet, DumpEntry, DumpRepair, Enclosure, Refused, Unclosed, Verdict, repair, repair_dump,
 }
+import ./samples { ambiguous_setting, log_and_opt, stale_literal, stale_row }
 
 fn changes(answer: DumpRepair) -> List<(Int, Int, Int)> {
   answer.corrections.map(each => (each.start, each.end, each.actual))
@@ -46,7 +47,7 @@ test "a nested count is corrected too" {
 test "nothing but values is changed or reported" {
   no_values = [
     `-- it's a dump`,
-    `# INSERT INTO t VALUES (1,'s:1:"ab";');`,
+    "# " + stale_row(),
     `/* ' */ UPDATE t SET v = 's:1:"ab";';`,
     "INSERT INTO `it's` VALUES " + `(1,CONCAT('s:1:"ab";',''),'see s:1:"ab";','i:5;',NULL);`,
   ].join("\n")
@@ -71,7 +72,7 @@ test "a warning or a failure leaves its value alone, and doesn't stop the others
 }
 
 test "a budget of 0 repairs nothing, and is enough for a valid value" {
-  dump = `INSERT INTO t VALUES (1,'s:1:"ab";'),(2,'s:2:"ab";');`
+  dump = stale_row(ending: `,(2,'s:2:"ab";');`)
   answer = repair_dump(dump, budget: 0)
   expect answer.dump == dump.bytes and answer.corrections.is_empty() and answer.valid == 1
   expect places(answer) == [(24, 1, "t", "1")] and verdicts(answer) == [:out_of_budget(none)]
@@ -80,7 +81,7 @@ test "a budget of 0 repairs nothing, and is enough for a valid value" {
 test "each value has the whole budget to itself" {
   var least = 0
   while repair(`s:1:"ab";`, least) is not :repaired(_) { least += 1 }
-  dump = "INSERT INTO t VALUES " + List.filled(1_000, `(1,'s:1:"ab";')`).join(",")
+  dump = "INSERT INTO t VALUES " + List.filled(1_000, "(1,{stale_literal})").join(",")
   answer = repair_dump(dump, least)
   expect answer.dump == dump.replace("s:1:", "s:2:").bytes
   expect verdicts(answer) == List.filled(1_000, Verdict.repaired)
@@ -108,29 +109,19 @@ test "a backslash beside a stale count, or in a right one, doesn't stop a repair
 }
 
 test "a dump that's cut short fails where its literal or its row opens" {
-  expect repair_dump(`INSERT INTO t VALUES (1,'s:1:"ab";'),(2,'s:1:`) fails Unclosed {
-    what: :literal,
-    offset: 40,
-  }
-
-  expect repair_dump(`INSERT INTO t VALUES (1,'s:1:"ab";'),(2;`) fails Unclosed {
-    what: :row,
-    offset: 37,
-  }
+  expect repair_dump(stale_row(ending: `,(2,'s:1:`)) fails Unclosed { what: :literal, offset: 40 }
+  expect repair_dump(stale_row(ending: `,(2;`)) fails Unclosed { what: :row, offset: 37 }
 }
 
 test "a tie, an ambiguity and a value that's too deep are reported as they would be alone" {
   tied = `a:2:{i:0;s:2:"a";i:1;s:2:"b";i:2;s:2:"c";}`
-  ambiguous = `a:2:{i:0;s:118:"a:2:{s:4:"home";s:34:"https://shop.example";`
-    + `s:4:"logo";s:40:"https://shop.example/a.png";}";`
-    + `i:1;s:33:"a:2:{i:0;s:2:"on";i:1;s:3:"off";}";}`
   deep = `a:1:{i:0;`.repeat(4_097) + "N;" + "}".repeat(4_097)
-  dump = "INSERT INTO t VALUES ('{tied}','{ambiguous}','{deep}');"
+  dump = "INSERT INTO t VALUES ('{tied}','{ambiguous_setting}','{deep}');"
   answer = repair_dump(dump)
   expect answer.dump == dump.bytes
   expect verdicts(answer) is [:tied(one, other), :ambiguous(first, second), :too_deep]
     and repair(tied) == :tied(one, other)
-    and repair(ambiguous) == :ambiguous(first, second)
+    and repair(ambiguous_setting) == :ambiguous(first, second)
 }
 
 test "lines are counted by LF bytes, wherever those stand" {
@@ -147,16 +138,11 @@ test "bytes that aren't UTF-8 are kept" {
 }
 
 test "a byte order mark is kept, and counts in offsets" {
-  dump = concat([[0xef, 0xbb, 0xbf], `INSERT INTO t VALUES (1,'s:1:"ab";');`])
+  dump = concat([[0xef, 0xbb, 0xbf], stale_row()])
   answer = repair_dump(dump)
   expect answer.dump == dump.replace("s:1:", "s:2:") and changes(answer) == [(30, 31, 2)]
   expect places(answer) == [(27, 1, "t", "1")] and verdicts(answer) == [:repaired]
 }
-
-const log_and_opt = "INSERT INTO `log` VALUES "
-  + `(1,'a:1:{i:0;s:5:"he'),(2,'s:1:"ab";'),(3,'s:2:"ab";');`
-  + "\nINSERT INTO `opt` VALUES "
-  + `(1,'s:1:"ab";');`
 
 fn untouched(dump: [u8]) -> DumpRepair {
   DumpRepair { dump, corrections: [], valid: 0, entries: [] }
@@ -182,23 +168,21 @@ test "every table may be skipped, even twice, and needs no budget" {
     == untouched(log_and_opt)
 }
 
-fn one_stale_row(table: Str) -> Text { "INSERT INTO {table} " + `VALUES (1,'s:1:"ab";');` }
-
 test "a name is compared with the last part of a table, without its backticks or quotes" {
-  skipped = one_stale_row(each("log", "shop.log", "`shop`.`log`", `"log"`))
+  skipped = stale_row(each("log", "shop.log", "`shop`.`log`", `"log"`))
   expect repair_dump(skipped, skip: ["log"]) == untouched(skipped)
 
-  other = one_stale_row(each("Log", "log2", "log.t", "`shop.log`"))
+  other = stale_row(each("Log", "log2", "log.t", "`shop.log`"))
   expect repair_dump(other, skip: ["log"]).dump == other.replace("s:1:", "s:2:").bytes
 }
 
 test "a name may hold a backtick" {
-  dump = "REPLACE INTO `a``b` " + `VALUES (1,'s:1:"ab";');`
+  dump = stale_row("`a``b`").replace("INSERT", "REPLACE")
   expect repair_dump(dump, skip: ["a`b"]) == untouched(dump)
 }
 
 test "a name needn't be UTF-8" {
-  dump = concat(["INSERT INTO t", [0xe9], ` VALUES (1,'s:1:"ab";');`])
+  dump = concat(["INSERT INTO t", [0xe9], " VALUES (1,{stale_literal});"])
   expect repair_dump(dump, skip: [['t', 0xe9]]) == untouched(dump)
   expect repair_dump(dump, skip: [['t', 0xe8], "té"]) == repair_dump(dump)
 }
@@ -207,7 +191,7 @@ test "only a statement's own table decides whether it's skipped" {
   dump = [
     `INSERT INTO log VALUES (1,'); INSERT INTO opt VALUES (1,"s:1:""ab"";");');`,
     `INSERT INTO opt (log) VALUES ('s:1:"log";');`,
-    `INSERT INTO log VALUES (2,'s:1:"ab";');`,
+    "INSERT INTO log VALUES (2,{stale_literal});",
   ].join("\n")
   answer = repair_dump(dump, skip: ["log"])
   expect answer.dump == dump.replace(`s:1:"log"`, `s:3:"log"`).bytes
@@ -226,8 +210,6 @@ test "what's never closed is a failure in a skipped table too" {
   expect repair_dump(dump, skip: ["log"]) fails Unclosed(given)
     and given == Unclosed { what, offset }
 }
-
-const stale_row = `INSERT INTO t VALUES (1,'s:1:"ab";');`
 
 test "a trigger's string doesn't hide the values after it" {
   (color, offset) = each(("#fff", 170), ("red", 169))
@@ -251,9 +233,9 @@ test "an executable comment ends outside its literals, names and comments, and h
     ("/*!50003 BEGIN /* don't */ SET @a = '*/'; -- it's */5\nEND */;", 89),
     (`/*M!999999\- enable the sandbox mode */`, 67),
     ("/* it's */", 38),
-    ("/*! SELECT 1; {stale_row} */;", 83),
+    ("/*! SELECT 1; {stale_row()} */;", 83),
   )
-  expect changes(repair_dump("{comment}\n{stale_row}")) == [(start, start + 1, 2)]
+  expect changes(repair_dump("{comment}\n{stale_row()}")) == [(start, start + 1, 2)]
 }
 
 test "an executable comment that's never closed fails at the innermost thing that's open" {
@@ -276,7 +258,7 @@ test "an unsafe character set is refused at its SET, whatever is skipped or left
     ("/*!40101SET NAMES`cp932`", CharacterSet.cp932, 8),
     ("INSERT INTO t VALUES (1; SET NAMES gb18030; SET NAMES sjis;", CharacterSet.gb18030, 25),
   )
-  expect repair_dump("{line}\n{stale_row}", skip: [each("t", "u")]) fails Refused(given)
+  expect repair_dump("{line}\n{stale_row()}", skip: [each("t", "u")]) fails Refused(given)
     and given == Refused { what: :character_set(set), offset }
 }
 
@@ -288,13 +270,13 @@ test "a safe character set isn't refused, and nor are the words in a comment or 
     ("SELECT 'SET NAMES sjis';", 52),
     ("/*! /*! SET NAMES sjis */ */", 56),
   )
-  expect changes(repair_dump("{line}\n{stale_row}")) == [(start, start + 1, 2)]
+  expect changes(repair_dump("{line}\n{stale_row()}")) == [(start, start + 1, 2)]
 }
 
 test "a dump that's cut where a row should start fails at the comma or the VALUES" {
   (dump, offset) = each(
-    (`INSERT INTO t VALUES (1,'s:1:"ab";'),`, 36),
-    (`INSERT INTO t VALUES (1,'s:1:"ab";'), -- more` + "\n;", 36),
+    (stale_row(ending: ","), 36),
+    (stale_row(ending: ", -- more\n;"), 36),
     ("INSERT INTO t VALUES", 14),
   )
   expect repair_dump(dump, skip: [each("t", "u")]) fails Unclosed(given)
@@ -302,17 +284,17 @@ test "a dump that's cut where a row should start fails at the comma or the VALUE
 }
 
 test "a dump needs no semicolon after its last row" {
-  expect changes(repair_dump(stale_row.trim_suffix(";"))) == [(27, 28, 2)]
+  expect changes(repair_dump(stale_row(ending: ""))) == [(27, 28, 2)]
 }
 
 test "a client's command that has no semicolon hides the statement after it" {
-  answer = repair_dump("use shop\n{stale_row}\n{stale_row}")
+  answer = repair_dump("use shop\n{stale_row()}\n{stale_row()}")
   expect changes(answer) == [(74, 75, 2)] and answer.valid == 0
   expect places(answer) == [(71, 3, "t", "1")] and verdicts(answer) == [:repaired]
 }
 
 test "an executable comment in a row adds no field, and doesn't end the row" {
-  dump = one_stale_row("log") + "\n" + `INSERT INTO t VALUES (/*! 6, */7,'s:1:"ab";' /*! ); */);`
+  dump = stale_row("log") + "\n" + `INSERT INTO t VALUES (/*! 6, */7,'s:1:"ab";' /*! ); */);`
   answer = repair_dump(dump, skip: ["log"])
   expect changes(answer) == [(76, 77, 2)]
   expect places(answer) == [(73, 2, "t", "7")] and verdicts(answer) == [:repaired]
