@@ -22,7 +22,9 @@
 
 ## Other rules
 - Only the quoted format is read: `s:5:"hello";`, and not SPEC.md's `s:5:hello`.
-- A text is valid even if a serialized string inside it is damaged. In a damaged text too, a string that ends where its count says is left alone. To repair what such a string holds, pass its bytes to `repair`.
+- A text is valid even if a serialized string inside it is damaged. To repair what a string that's left alone holds, pass its bytes to `repair`.
+- A step reads one token, or tries one ending of a string. Where many stale counts fit other endings by chance, the steps grow with the square of their number, and 50 KB of look-alike nested strings can be too much. The budget doesn't cover indexing a damaged text, which can take 50 times its size in memory.
+- `:out_of_budget` leaves out the best reading so far if that's too deep.
 - The payload of an `ArrayObject` or its like isn't one value, and isn't repaired inside. Only its own length is corrected.
 - If a second reading without doubts, or one of two tied readings, nests more than 4,096 deep, `repair` fails with `:too_deep`. It also does, without a search, if a stale count leads the strict parser that deep, though the text that was meant may be shallow.
 - Whitespace may follow the value, and is kept. Nothing else may, and nothing may come before it.
@@ -31,18 +33,20 @@
 - A class name isn't empty, and holds no `"`, `;` or `}`.
 
 ## Other rules for dumps
+- A value is a literal that's a whole field of a row, perhaps after one word such as `_binary`, and whose unescaped content begins with an opening that states a count. Counts measure that content, and every escape stays as it's written.
+- A dump is refused at offset 0 if it begins with the bytes 1F 8B (`:gzip`), or with FF FE or FE FF (`:utf16`). A character set is refused at the first `SET` that gives one.
 - A table is a word, a name in backticks or a literal, or several of those joined by dots. A word is made of letters, digits, `_`, `$` and bytes above 127. A doubled backtick doesn't close a name, and a backslash in one is an ordinary byte.
-- A name to skip is compared, byte for byte, with the last part of a statement's table, once its backticks or quotes are undone. A part in quotes has its escapes undone, like any literal. A name that matches no table, or is given twice, does no harm.
+- A name to skip is compared, byte for byte, with the last part of a statement's table, once its backticks or quotes are undone. A part in quotes has its escapes undone, like any literal. There are no patterns, and a name that matches no table, or is given twice, does no harm.
 - A UTF-8 byte order mark at the very start of a dump is passed over and kept, and counts in offsets. Anywhere else, its bytes are part of a word.
 - Inside a comment that opens with `/*!` or `/*M!`, literals, backticks and comments count as they do outside, and it ends at the first `*/` that's in none of them. Any `/*` inside it opens a plain comment. If something inside it is never closed, the failure is where that opens. It holds no rows and ends no statement.
 - The words `SET NAMES` count anywhere in a statement, with any whitespace or comments between them, and inside `/*! … */` and `/*M! … */`, but not in a literal, backticks or any other comment. The digits straight after `/*!` or `/*M!` are a version, so they count in `/*!40101SET NAMES sjis*/`. Case doesn't matter, and the character set may be in quotes or backticks. The refusal gives it in lower case.
-- An `INSERT` that has no `INTO`, has `VALUE`, `ROW(…)` or `SET`, or stands inside `/*! … */` is passed over with no report.
+- An `INSERT` that has `ROW(…)`, or stands inside `/*! … */`, is passed over with no report.
 - Any words may stand before `INTO`. Only parenthesized lists and `PARTITION` may stand between the table and `VALUES`, so the `VALUES(v)` of `ON DUPLICATE KEY UPDATE` isn't a row. The rows end at the first one that no comma and row follow. A comma there is only a failure if the statement ends straight after it.
 - A list of columns or any other parenthesis that's left open isn't a failure, unless it's in a row.
 - `DELIMITER` means nothing, so an `INSERT` that follows a `;` in a stored procedure's body is read like any other.
 - `--` always starts a comment, though MySQL needs whitespace after it, so a row such as `(5--3,'x')` is misread, and inside `/*! … */` it hides a `*/` on the same line. Only an LF ends a `--` or `#` comment.
 - A first field is given with any word before it and any comment inside it, and may be empty.
 - Only a backslash among a count's own digits makes a value `:doubtful`. One before a colon beside the count doesn't.
-- The demo cuts a table or a first field at 1,000 bytes. With `--dump`, it also exits with 2 if it can't read its input or write all of its output.
+- The demo cuts a table or a first field at 1,000 bytes.
 - The demo doesn't take `--dump` or `--skip` for the name after `--skip`, so that a forgotten name is noticed. Any other argument there is a name, even an empty one.
-- The demo names just the first argument that it doesn't know, and does so before it finds fault with a `--skip`.
+- The demo names just the first argument that it doesn't know, and shows its usage. It does so before it finds fault with a `--skip`. Without `--dump`, it gives the fault of the first `--skip`.
