@@ -16,7 +16,11 @@ pub data Place { literal: Span, table: Table, first_field: Span }
 
 spec fn Span.is_in(self, dump: [u8]) -> Bool { @start <= @end <= dump.size }
 
-pub fn Span.text_in(self, dump: [u8]) -> [u8] { dump[@start..@end] }
+pub fn Span.text_in(self, dump: [u8]) -> [u8] {
+  require @start <= @end <= dump.size
+
+  dump[@start..@end]
+}
 
 pub spec fn Table.is_in(self, dump: [u8]) -> Bool {
   @span.start <= @last_part_start <= @span.end <= dump.size

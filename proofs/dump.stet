@@ -40,8 +40,12 @@ proof fn one_more_entry(
   claim after.accounts_for(dump, places[..at + 1], budget)
 
   place = places[at]
+
+  // The new entry comes after all the others.
   prove every i in 0..at { places[i].literal.end <= place.literal.start }
   prove every entry in before.entries { entry.offset < place.literal.start }
+
+  // The new corrections are inside its value, and the old ones still have their entries.
   (_, changes) = answer_at(dump, place, budget) else return
   added = after.corrections[before.corrections.size..]
   prove every each in changes {
